@@ -1,0 +1,46 @@
+// The pieces that requests and traces are both written with.
+import ./refusal { refuse }
+
+// Splits a line at its spaces and tabs, except for those in double quotes. A word keeps its quotes
+// and backslashes.
+pub fn split_words(bytes: [u8]) -> List<Str> {
+  line = bytes.utf8() else refuse(:syntax, "a line must be UTF-8")
+  var words = List<Str>(), start = 0, is_quoted = false, is_escaped = false
+  for at, byte in line.bytes {
+    if not is_quoted and byte is ' ' | '\t' {
+      if start < at { words.push(line[start..at]) }
+      start = at + 1
+    } else if byte < ' ' {
+      // Words are sent back in replies, where a carriage return could pass for a line's end.
+      refuse(:syntax, "a line can't hold a control character")
+    } else if is_escaped {
+      is_escaped = false
+    } else if byte == '"' {
+      is_quoted = not is_quoted
+    } else {
+      is_escaped = is_quoted and byte == '\\'
+    }
+  }
+
+  if is_quoted { refuse(:syntax, "a quote isn't closed") }
+  if start < line.size { words.push(line[start..]) }
+  words
+}
+
+pub fn parse_count(word: Str) -> Int {
+  if word.bytes.all(byte => byte.is_digit()) and word.to_int() is some(count) { return count }
+  refuse(:syntax, "expected a whole number, not {word}")
+}
+
+// A line of the recorded program's source.
+pub data Location { file: Text, line: Int }
+
+Location is Shown {
+  fn text(self) -> Text { "{@file}:{@line}" }
+}
+
+pub fn parse_location(word: Str) -> Location {
+  (file, some(line)) = word.cut_last(':') else refuse(:syntax, "expected FILE:LINE, not {word}")
+  if file.is_empty() { refuse(:syntax, "expected FILE:LINE, not {word}") }
+  Location { file, line: parse_count(line) }
+}

@@ -1,0 +1,46 @@
+// Builds a trace from the lines between `upload` and `end`.
+import ./event
+import ./refusal { Refusal, refuse }
+import ./syntax
+import ./trace { Trace }
+
+pub data Limits { steps: Int = 1_000_000, bytes: Int = 64 << 20 }
+
+// After a bad line, the rest are dropped. The client is only told at `end`, so that it gets one
+// reply, and no line of its trace is taken for a request.
+pub type Upload {
+  limits: Limits,
+  trace: Trace = Trace.new(),
+  bytes: Int = 0,
+  refusal: Refusal? = none,
+}
+
+pub fn Upload.new(limits: Limits = Limits {}) -> Upload { Upload { limits } }
+
+pub fn Upload.add_line(edit self, line: [u8]) {
+  if @refusal is none {
+    @append(line) catch refusal { @abandon(refusal) }
+  }
+}
+
+fn Upload.append(edit self, line: [u8]) {
+  @bytes += line.size + 1
+  if @bytes > @limits.bytes { refuse(:limit, "a trace can have {@limits.bytes} bytes") }
+  if @trace.last_step() >= @limits.steps {
+    refuse(:limit, "a trace can have {@limits.steps} steps")
+  }
+
+  @trace.append(event.parse(syntax.split_words(line)))
+}
+
+// Refuses the upload because of its next line, unless it's refused already.
+pub fn Upload.abandon(edit self, refusal: Refusal) {
+  if @refusal is not none { return }
+  @refusal = Refusal { ..refusal, message: "line {@trace.last_step() + 1}: {refusal.message}" }
+  @trace = Trace.new()
+}
+
+pub fn Upload.finish(take self) -> Trace {
+  if @refusal is some(refusal) { fail refusal }
+  take @trace
+}

@@ -1,0 +1,19 @@
+fn outcome(text: Str, limits: Limits = Limits {}) -> Text {
+  var upload = Upload.new(limits)
+  for line in text.lines() { upload.add_line(line) }
+  trace = upload.finish() catch refusal { return refusal.line().trim_end() }
+  "{trace.last_step()} steps"
+}
+
+expect outcome("") == "0 steps"
+expect outcome("call f a:1\nreturn\ncall g a:5\n  line 6") == "4 steps"
+expect outcome("line 1") == "error bad_trace line 1: no call is open"
+expect outcome("call f a:1\nreturn\nreturn\njump") == "error bad_trace line 3: no call is open"
+expect outcome("call f a:1\n\nreturn").starts_with("error syntax line 2: ")
+
+test "a trace can reach each limit, but not pass it" {
+  text = "call f a:1\nreturn\n"
+  expect outcome(text, Limits { steps: 2, bytes: text.size }) == "2 steps"
+  expect outcome(text, Limits { steps: 1 }).starts_with("error limit line 2: ")
+  expect outcome(text, Limits { bytes: text.size - 1 }).starts_with("error limit line 2: ")
+}
