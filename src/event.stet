@@ -16,3 +16,14 @@ pub fn parse(words: [Str]) -> Event {
     else => refuse(:syntax, "expected `call FUNCTION FILE:LINE`, `line LINE` or `return`")
   }
 }
+
+// An event is shown as a trace would have it.
+pub Event is Shown {
+  fn text(self) -> Text {
+    match self {
+      :call(call) => "call {call.function} {call.location}"
+      :line(line) => "line {line}"
+      :returned => "return"
+    }
+  }
+}

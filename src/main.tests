@@ -1,5 +1,5 @@
 // These tests run the real main on a simulated network and clock.
-import server/scenarios { checkpoint, send_sigterm, write_bytes }
+import server/scenarios { checkpoint, send_sigterm, wait, write_bytes }
 
 with scenarios
 
@@ -27,6 +27,38 @@ test "a stranger's line closes the connection" {
     reply = write_bytes("a", "HELO there\nupload\nend\n", 1s)
     expect reply.bytes().starts_with("error unknown ")
     expect reply.is_closed()
+  })
+}
+
+test "a mistake or a bad upload doesn't cost a programmer her session" {
+  with_server(() => {
+    expect send("a", "upload\ncall main a.c:1\nend\ngoto 1\n").ends_with("\nok\n")
+    position = send("a", "where\n")
+    expect send("a", "wher\n").starts_with("error unknown ")
+    expect send("a", "{"x".repeat(9000)}\n") == "error limit a line can have 4096 bytes\n"
+    expect send("a", "upload\ncall f b.c:1\njump\nend\n").starts_with("error syntax line 2: ")
+    expect send("a", "where\n") == position
+
+    reply = write_bytes("a", "quit\n", 1s)
+    expect reply.bytes() == "ok bye\n" and reply.is_closed()
+  })
+}
+
+test "only a client with a trace may think for hours, and not in the middle of an upload" {
+  with_server(() => {
+    for name in ["thinker", "stalled"] {
+      expect send(name, "upload\ncall main a.c:1\nend\n") == "ok 1 steps\n"
+    }
+
+    expect send("stalled", "upload\ncall main a.c:1\n") == ""
+    expect send("stranger", "where\n") == "at 0 depth 0\nok\n"
+    wait(2m)
+    expect send("stranger", "") == "bye idle\n"
+    expect send("stalled", "") == "bye idle\n"
+    wait(7h)
+    expect send("thinker", "where\n") == "at 0 depth 0\nok\n"
+    wait(9h)
+    expect send("thinker", "") == "bye idle\n"
   })
 }
 

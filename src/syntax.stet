@@ -35,7 +35,7 @@ pub fn parse_count(word: Str) -> Int {
 // A line of the recorded program's source.
 pub data Location { file: Text, line: Int }
 
-Location is Shown {
+pub Location is Shown {
   fn text(self) -> Text { "{@file}:{@line}" }
 }
 

@@ -2,45 +2,63 @@
 import net
 import tasks
 import server/listener
-import ./refusal { Refusal }
+import ./debugger { Debugger }
+import ./refusal { Refusal, refuse }
+import ./request { Request }
+import ./session
 import ./upload { Upload }
 
 const max_line_size = 4096
 
+// How long a programmer who has uploaded a trace may be silent between requests.
+const thinking_time = 8h
+
 pub const options: listener.Options = listener.Options {
+  read_timeout: 60s,
   shutdown_timeout: 4s,
   files_per_connection: 0,
 }
 
-fn line_too_long() -> Refusal {
-  Refusal { code: :limit, message: "a line can have {max_line_size} bytes" }
-}
-
 pub fn handle_connection(edit connection: listener.Connection) {
+  var debugger = Debugger.new()
   loop {
     connection.mark_idle()  // A shutdown doesn't wait for a connection that is between requests.
-    line = connection.read_line(max_line_size)
-
-    // A bad line closes the connection, since the client may be speaking some other protocol.
-    if line != "upload" {
-      return connection.send(Refusal { code: :unknown, message: "that isn't a request" }.line())
-    }
-
-    trace = read_upload(edit connection).finish() catch Refusal(refusal) {
+    action = session.respond(edit debugger, read_request(edit connection)) catch Refusal(refusal) {
       connection.send(refusal.line())
+
+      // A client that hasn't uploaded anything may be speaking some other protocol.
+      if refusal.code is :unknown and not debugger.has_trace() { return }
       continue
     }
 
-    connection.send("ok {trace.last_step()} steps\n")
+    match action {
+      :reply(text) => connection.send(text)
+      :read_upload => {
+        connection.send(session.finish_upload(edit debugger, read_upload(edit connection)))
+        if debugger.has_trace() { connection.idle_timeout = thinking_time }
+      }
+      :close => return connection.send("ok bye\n")
+    }
+  }
+}
+
+fn read_request(edit connection: listener.Connection) -> Request {
+  request.parse(read_line(edit connection))
+}
+
+// A line that's too long is skipped and refused.
+fn read_line(edit connection: listener.Connection) -> List<u8> {
+  connection.read_line(max_line_size) catch :too_long {
+    connection.skip_line()
+    refuse(:limit, "a line can have {max_line_size} bytes")
   }
 }
 
 fn read_upload(edit connection: listener.Connection) -> Upload {
   var upload = Upload.new()
   loop {
-    line = connection.read_line(max_line_size) catch :too_long {
-      connection.skip_line()
-      upload.abandon(line_too_long())
+    line = read_line(edit connection) catch Refusal(refusal) {
+      upload.abandon(refusal)
       continue
     }
 

@@ -2,7 +2,7 @@
 //
 // A frame is identified by the step of the call that opened it, which tells recursive calls apart.
 // So a frame's caller is whichever frame was running one step before that.
-import ./event { Event }
+import ./event { Call, Event }
 import ./refusal { refuse }
 
 // The frame that's "running" while no call is open.
@@ -35,4 +35,21 @@ pub fn Trace.append(edit self, take event: Event) {
   })
 
   @events.push(event)
+}
+
+pub fn Trace.call_of(self, frame: Int) -> read Call {
+  :call(call) = @events[frame - 1] else panic("a frame is the step of a call")
+  call.value
+}
+
+// Returns the frames that are open at `step`, innermost first. Each is given as the latest step at
+// which it was running, whose place has both the frame and its line.
+pub fn Trace.stack(self, step: Int) -> List<Int> {
+  var steps = List<Int>(), at = step
+  while @places[at].frame != outside {
+    steps.push(at)
+    at = @places[at].frame - 1
+  }
+
+  steps
 }
