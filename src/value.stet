@@ -1,0 +1,51 @@
+// What a variable can hold, which is written as in JSON.
+import json
+import ./number
+import ./refusal { refuse }
+
+// A number is kept as it was spelled, so that it's shown as it was recorded.
+pub type Value = number(Text) | text(Text) | boolean(Bool) | null
+
+pub fn try_parse(word: Str) -> Value? {
+  match word {
+    "null" => :null
+    "true" => :boolean(true)
+    "false" => :boolean(false)
+    _ if word.starts_with(`"`) => :text(try json.try_decode<Text>(word))
+    _ if number.parse(word) is not none => :number(word)
+    else => none
+  }
+}
+
+pub fn parse(word: Str) -> Value {
+  try_parse(word) else refuse(:syntax, "expected a number, a quoted text, true, false or null")
+}
+
+pub Value is Shown {
+  fn text(self) -> Text {
+    match self {
+      :number(spelling) => spelling
+      :text(text) => json.quote(text)
+      :boolean(truth) => "{truth}"
+      :null => "null"
+    }
+  }
+}
+
+// `different` is for values that have no order, such as a number and a text.
+pub type Order = less | equal | greater | different
+
+pub fn compare(left: Value, right: Value) -> Order {
+  match (left, right) {
+    (:number(a), :number(b)) => {
+      (x, y) = (exact(a), exact(b))
+      if x == y { :equal } else if x.is_less_than(y) { :less } else { :greater }
+    }
+    (:text(a), :text(b)) => if a == b { :equal } else if a < b { :less } else { :greater }
+    else => if left == right { :equal } else { :different }
+  }
+}
+
+fn exact(spelling: Str) -> number.Number {
+  number.parse(spelling) else panic("a number's spelling is checked when it's read")
+}
