@@ -1,29 +1,59 @@
 // One line of a trace: what the recorded program did at one step.
 import ./refusal { refuse }
-import ./syntax { Location, parse_count, parse_location }
+import ./syntax { Location, Name, parse_count, parse_location, parse_name }
+import ./value { Value }
 
-pub data Call { function: Text, location: Location }
+pub data Argument { name: Text, value: Value }
+pub data Call { function: Text, location: Location, arguments: List<Argument> }
 
 // Calls are boxed to keep the other events small.
-pub type Event = call(Box<Call>) | line(Int) | returned
+pub type Event = call(Box<Call>) | line(Int) | set(name: Name, value: Value) | returned(Value?)
 
 pub fn parse(words: [Str]) -> Event {
   match words {
-    ["call", function, location] =>
-      :call(Box.of(Call { function, location: parse_location(location) }))
+    ["call", function, location, ..] => {
+      arguments = parse_arguments(words[3..])
+      :call(Box.of(Call { function, location: parse_location(location), arguments }))
+    }
     ["line", line] => :line(parse_count(line))
-    ["return"] => :returned
-    else => refuse(:syntax, "expected `call FUNCTION FILE:LINE`, `line LINE` or `return`")
+    ["set", name, written] => :set(parse_name(name), value.parse(written))
+    ["return"] => :returned(none)
+    ["return", answer] => :returned(value.parse(answer))
+    else => refuse(
+      :syntax,
+      "expected call FUNCTION FILE:LINE [NAME=VALUE]..., line LINE, set NAME VALUE or return [VALUE]",
+    )
   }
+}
+
+fn parse_arguments(words: [Str]) -> List<Argument> {
+  arguments = words.map(word => parse_argument(word))
+  if arguments.size > 1 and Set.of(arguments.map(each => each.name)).size < arguments.size {
+    refuse(:bad_trace, "two arguments have the same name")
+  }
+
+  arguments
+}
+
+fn parse_argument(word: Str) -> Argument {
+  (spelling, some(written)) = word.cut('=') else refuse(:syntax, "expected NAME=VALUE, not {word}")
+  name = parse_name(spelling)
+  if name.is_global { refuse(:bad_trace, "an argument can't be global") }
+  Argument { name: name.text, value: value.parse(written) }
 }
 
 // An event is shown as a trace would have it.
 pub Event is Shown {
   fn text(self) -> Text {
     match self {
-      :call(call) => "call {call.function} {call.location}"
+      :call(call) => {
+        arguments = call.arguments.map(argument => " {argument.name}={argument.value}").join("")
+        "call {call.function} {call.location}{arguments}"
+      }
       :line(line) => "line {line}"
-      :returned => "return"
+      :set(name, written) => "set {name} {written}"
+      :returned(some(answer)) => "return {answer}"
+      :returned(none) => "return"
     }
   }
 }

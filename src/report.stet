@@ -1,7 +1,8 @@
 // Words what the debugger has to show. A reply is some rows, and then a last line that ends it.
 import ./debugger { Debugger }
+import ./refusal { refuse }
 import ./request { Query }
-import ./trace { Trace }
+import ./trace { Trace, Variable, outside }
 
 const page_size = 100
 
@@ -18,6 +19,13 @@ pub fn answer(debugger: Debugger, query: Query) -> Text {
         level => "frame {level} {source_at(trace, callers[level])}",
       )
     }
+    :locals(level, skip) => {
+      frame = debugger.frame(level)
+      if frame == outside { refuse(:missing, "no call is open") }
+      variables_page(debugger, frame, skip)
+    }
+    :globals(skip) => variables_page(debugger, outside, skip)
+    :print(name, level) => "ok {shown_value(trace, debugger.variable(name, level), step)}\n"
   }
 }
 
@@ -37,6 +45,18 @@ fn source_at(trace: Trace, step: Int) -> Text {
   place = trace.places[step]
   call = trace.call_of(place.frame)
   "{call.function} {call.location.file}:{place.line}"
+}
+
+fn shown_value(trace: Trace, variable: Variable, step: Int) -> Text {
+  if trace.value_at(variable, step) is some(value) { "{value}" } else { "unset" }
+}
+
+fn variables_page(debugger: Debugger, frame: Int, skip: Int) -> Text {
+  variables = debugger.trace.variables(frame, debugger.step)
+  page(variables.size, skip, "variables", index => {
+    variable = variables[index]
+    "var {variable.name} {shown_value(debugger.trace, variable, debugger.step)}"
+  })
 }
 
 // Lists one page of `total` rows, since a stack that overflowed can have a million.

@@ -43,3 +43,44 @@ test "a mistyped request is told how to write it" {
   expect ask(edit debugger, "goto -1") == "error syntax expected a whole number, not -1"
   expect ask(edit debugger, "jump 3").starts_with("error unknown the requests are upload, ")
 }
+
+const scopes = """
+  set ::x "global"
+  call f a:1 n=2
+  set x 20
+  call f a:1 n=1
+  set ::calls 2
+  set n 0
+  return
+  call g a:9
+  """
+
+test "each call has its own variables, which exist once they're written" {
+  var debugger = loaded(scopes)
+  _ = ask(edit debugger, "goto 6")
+  expect ask(edit debugger, "locals") == "var n 0 | ok 1 of 1 variables"
+  expect ask(edit debugger, "locals 1") == "var n 2 | var x 20 | ok 2 of 2 variables"
+  expect ask(edit debugger, "locals 1 1") == "var x 20 | ok 1 of 2 variables"
+  expect ask(edit debugger, "locals 2") == "error missing there's no frame 2"
+  expect ask(edit debugger, "globals") == `var x "global" | var calls 2 | ok 2 of 2 variables`
+
+  _ = ask(edit debugger, "goto 2")
+  expect ask(edit debugger, "locals") == "var n 2 | ok 1 of 1 variables"
+  expect ask(edit debugger, "globals") == `var x "global" | ok 1 of 1 variables`
+
+  _ = ask(edit debugger, "goto 8")
+  expect ask(edit debugger, "print n") == "ok unset"
+  expect ask(edit debugger, "print n 1") == "ok 2"
+}
+
+test "a local hides a global, but only in its own frame" {
+  var debugger = loaded(scopes)
+  _ = ask(edit debugger, "goto 4")
+  expect ask(edit debugger, "print x") == `ok "global"`
+  expect ask(edit debugger, "print x 1") == "ok 20"
+  expect ask(edit debugger, "print ::x 1") == `ok "global"`
+
+  _ = ask(edit debugger, "goto 1")
+  expect ask(edit debugger, "print x") == `ok "global"`
+  expect ask(edit debugger, "locals") == "error missing no call is open"
+}

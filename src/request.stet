@@ -1,9 +1,14 @@
 // Parses a line into a request.
 import ./refusal { refuse }
-import ./syntax { parse_count }
+import ./syntax { Name, parse_count, parse_name }
 
-// A request that only looks.
-pub type Query = position | stack(skip: Int)
+// A request that only looks. A `level` is a frame's number in the stack, where 0 is the innermost.
+pub type Query =
+  | position
+  | stack(skip: Int)
+  | locals(level: Int, skip: Int)
+  | globals(skip: Int)
+  | print(name: Name, level: Int)
 
 pub type Request = upload | query(Query) | go_to(step: Int) | quit
 
@@ -13,6 +18,9 @@ const usages: List<Text> = [
   "goto STEP",
   "where",
   "stack [SKIP]",
+  "locals [FRAME [SKIP]]",
+  "globals [SKIP]",
+  "print NAME [FRAME]",
   "quit",
 ]
 
@@ -22,12 +30,17 @@ pub fn parse(line: [u8]) -> Request {
     ["upload"] => :upload
     ["goto", step] => :go_to(parse_count(step))
     ["where"] => :query(:position)
-    ["stack"] => :query(:stack(0))
-    ["stack", skip] => :query(:stack(parse_count(skip)))
+    ["stack"] | ["stack", _] => :query(:stack(count_at(words, 1)))
+    ["locals", ..] if words.size <= 3 => :query(:locals(count_at(words, 1), count_at(words, 2)))
+    ["globals"] | ["globals", _] => :query(:globals(count_at(words, 1)))
+    ["print", name] | ["print", name, _] => :query(:print(parse_name(name), count_at(words, 2)))
     ["quit"] => :quit
     else => refuse_with_usage(words.first() else "")
   }
 }
+
+// An optional number, which is 0 if it's left out.
+fn count_at(words: [Str], index: Int) -> Int { parse_count(words.get(index) else return 0) }
 
 fn name_in(usage: Str) -> Str { usage.cut(' ').0 }
 

@@ -44,3 +44,30 @@ pub fn parse_location(word: Str) -> Location {
   if file.is_empty() { refuse(:syntax, "expected FILE:LINE, not {word}") }
   Location { file, line: parse_count(line) }
 }
+
+// A variable's name. It's global if it was written as `::name`.
+pub data Name { text: Text, is_global: Bool }
+
+pub Name is Shown {
+  fn text(self) -> Text {
+    if @is_global { "::{@text}" } else { @text }
+  }
+}
+
+const name_punctuation = ascii_set("_.$@[]")
+
+// Operators and parentheses are left out, so that `x+1` in a condition is refused, and isn't taken
+// for a variable that's never set.
+fn is_name_byte(byte: u8) -> Bool {
+  byte.is_letter() or byte.is_digit() or byte >= 0x80 or name_punctuation.has(byte)
+}
+
+pub fn parse_name(word: Str) -> Name {
+  text = word.trim_prefix("::")
+  looks_like_value = text is "true" | "false" | "null" or text.get(0) is some('0'..='9' | '.' | '[')
+  if text.is_empty() or looks_like_value or not text.bytes.all(byte => is_name_byte(byte)) {
+    refuse(:syntax, "expected a variable's name, not {word}")
+  }
+
+  Name { text, is_global: word.starts_with("::") }
+}

@@ -4,16 +4,21 @@
 // So a frame's caller is whichever frame was running one step before that.
 import ./event { Call, Event }
 import ./refusal { refuse }
+import ./syntax { Name }
+import ./value { Value }
 
-// The frame that's "running" while no call is open.
+// The frame that's "running" while no call is open. The global variables belong to it.
 pub const outside = 0
 
 // Where the program is at one step.
 pub data Place { frame: Int, depth: Int, line: Int }
 
+pub data Variable { frame: Int, name: Text }
+
 pub type Trace {
   pub readonly events: List<Event> = [],
   pub readonly places: List<Place> = [Place { frame: outside, depth: 0, line: 0 }],  // by step
+  writes: Map<Variable, List<Int>> = Map(),  // the steps that write each variable, in order
 }
 
 pub fn Trace.new() -> Trace { Trace {} }
@@ -22,20 +27,41 @@ pub fn Trace.last_step(self) -> Int { @events.size }
 
 pub fn Trace.append(edit self, take event: Event) {
   before = @places[@last_step()]
-  if before.frame == outside and event is not :call(_) { refuse(:bad_trace, "no call is open") }
+  if before.frame == outside and needs_open_call(event) { refuse(:bad_trace, "no call is open") }
 
-  @places.push(match event {
-    :call(call) => Place {
-      frame: @last_step() + 1,
-      depth: before.depth + 1,
-      line: call.location.line,
-    }
+  step = @last_step() + 1
+  place = match event {
+    :call(call) => Place { frame: step, depth: before.depth + 1, line: call.location.line }
     :line(line) => Place { ..before, line }
-    :returned => @places[before.frame - 1]
-  })
+    :set(_, _) => before
+    :returned(_) => @places[before.frame - 1]
+  }
 
+  for variable in written_by(event, place.frame) { @writes.get_or_insert(variable, []).push(step) }
+  @places.push(place)
   @events.push(event)
 }
+
+fn needs_open_call(event: Event) -> Bool {
+  match event {
+    :call(_) => false
+    :set(name, _) => not name.is_global
+    :line(_) | :returned(_) => true
+  }
+}
+
+// The variables that an event writes, where `frame` is the one that's running after it.
+fn written_by(event: Event, frame: Int) -> List<Variable> {
+  match event {
+    :call(call) => call.arguments.map(argument => Variable { frame, name: argument.name })
+    :set(name, _) => [
+      Variable { frame: if name.is_global { outside } else { frame }, name: name.text },
+    ]
+    :line(_) | :returned(_) => []
+  }
+}
+
+// ## Frames
 
 pub fn Trace.call_of(self, frame: Int) -> read Call {
   :call(call) = @events[frame - 1] else panic("a frame is the step of a call")
@@ -52,4 +78,37 @@ pub fn Trace.stack(self, step: Int) -> List<Int> {
   }
 
   steps
+}
+
+// ## Variables
+
+// Returns none if the variable hasn't been written by `step`.
+pub fn Trace.value_at(self, variable: Variable, step: Int) -> read Value? {
+  writes = try @writes.get(variable)
+  count = writes.partition_point(write => write <= step)
+  if count == 0 { return none }
+
+  match @events[writes[count - 1] - 1] {
+    :set(_, written) => written
+    :call(call) => (try call.arguments.first_where(each => each.name == variable.name)).value
+    :line(_) | :returned(_) => panic("only a call or a set writes a variable")
+  }
+}
+
+// Returns the variable that a name means in a frame at `step`. That's the frame's own if it has one
+// by then, and otherwise the global one.
+pub fn Trace.resolve(self, name: Name, frame: Int, step: Int) -> Variable {
+  local = Variable { frame, name: name.text }
+  if not name.is_global and @value_at(local, step) is not none { return local }
+  Variable { frame: outside, name: name.text }
+}
+
+// Returns the variables that a frame has at `step`, oldest first.
+pub fn Trace.variables(self, frame: Int, step: Int) -> List<Variable> {
+  var found = List<Variable>()
+  for variable, writes in @writes {
+    if variable.frame == frame and writes[0] <= step { found.push(variable) }
+  }
+
+  found
 }

@@ -4,13 +4,14 @@ import ./refusal { Refusal, refuse }
 import ./syntax
 import ./trace { Trace }
 
-pub data Limits { steps: Int = 1_000_000, bytes: Int = 64 << 20 }
+pub data Limits { steps: Int = 1_000_000, arguments: Int = 1_000_000, bytes: Int = 64 << 20 }
 
 // After a bad line, the rest are dropped. The client is only told at `end`, so that it gets one
 // reply, and no line of its trace is taken for a request.
 pub type Upload {
   limits: Limits,
   trace: Trace = Trace.new(),
+  arguments: Int = 0,
   bytes: Int = 0,
   refusal: Refusal? = none,
 }
@@ -30,7 +31,13 @@ fn Upload.append(edit self, line: [u8]) {
     refuse(:limit, "a trace can have {@limits.steps} steps")
   }
 
-  @trace.append(event.parse(syntax.split_words(line)))
+  next = event.parse(syntax.split_words(line))
+  if next is :call(call) { @arguments += call.arguments.size }
+  if @arguments > @limits.arguments {
+    refuse(:limit, "a trace can have {@limits.arguments} arguments")
+  }
+
+  @trace.append(next)
 }
 
 // Refuses the upload because of its next line, unless it's refused already.

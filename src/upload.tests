@@ -7,13 +7,15 @@ fn outcome(text: Str, limits: Limits = Limits {}) -> Text {
 
 expect outcome("") == "0 steps"
 expect outcome("call f a:1\nreturn\ncall g a:5\n  line 6") == "4 steps"
+expect outcome("set ::x 1\nset x 1") == "error bad_trace line 2: no call is open"
 expect outcome("line 1") == "error bad_trace line 1: no call is open"
 expect outcome("call f a:1\nreturn\nreturn\njump") == "error bad_trace line 3: no call is open"
 expect outcome("call f a:1\n\nreturn").starts_with("error syntax line 2: ")
 
 test "a trace can reach each limit, but not pass it" {
-  text = "call f a:1\nreturn\n"
-  expect outcome(text, Limits { steps: 2, bytes: text.size }) == "2 steps"
+  text = "call f a:1 x=1\ncall f a:1 x=2\n"
+  expect outcome(text, Limits { steps: 2, arguments: 2, bytes: text.size }) == "2 steps"
   expect outcome(text, Limits { steps: 1 }).starts_with("error limit line 2: ")
+  expect outcome(text, Limits { arguments: 1 }).starts_with("error limit line 2: ")
   expect outcome(text, Limits { bytes: text.size - 1 }).starts_with("error limit line 2: ")
 }

@@ -1,0 +1,31 @@
+import ./refusal { Refusal }
+
+test "an event is shown as it was written" {
+  line = each(
+    `call "operator ()" "my file.c":3 a=1 b="x = y"`,
+    "call f a.c:0",
+    "line 7",
+    "set self.größe[0] -1.5",
+    "set ::total null",
+    "return",
+    "return true",
+  )
+  expect "{parse(syntax.split_words(line))}" == line
+}
+
+test "a malformed event is refused" {
+  line = each(
+    "call f",
+    "call f a.c:1 x",
+    "call f a.c:1 x=1 x=2",
+    "call f a.c:1 ::x=1",
+    "set x",
+    "set x y",
+    "set 1x 1",
+    "set x+1 1",
+    "set null 1",
+    "set :: 1",
+    "return 1 2",
+  )
+  expect parse(syntax.split_words(line)) fails Refusal { .. }
+}
