@@ -9,7 +9,7 @@ const page_size = 100
 pub fn answer(debugger: Debugger, query: Query) -> Text {
   (trace, step) = (debugger.trace, debugger.step)
   match query {
-    :position => "{position_rows(debugger)}ok\n"
+    :position => "{position_rows(trace, step)}ok\n"
     :stack(skip) => {
       callers = trace.stack(step)
       page(
@@ -26,12 +26,18 @@ pub fn answer(debugger: Debugger, query: Query) -> Text {
     }
     :globals(skip) => variables_page(debugger, outside, skip)
     :print(name, level) => "ok {shown_value(trace, debugger.variable(name, level), step)}\n"
+    :last_change(name, level) => {
+      variable = debugger.variable(name, level)
+      change = trace.last_change(variable, step) else return "ok never\n"
+      before = shown_value(trace, variable, change - 1)
+      after = shown_value(trace, variable, change)
+      "{position_rows(trace, change)}ok step {change} from {before} to {after}\n"
+    }
   }
 }
 
-// The rows that are shown at each stop.
-pub fn position_rows(debugger: Debugger) -> Text {
-  (trace, step) = (debugger.trace, debugger.step)
+// Says where a step is, and what happened there.
+fn position_rows(trace: Trace, step: Int) -> Text {
   depth = trace.places[step].depth
   var rows = "at {step} depth {depth}"
   if depth > 0 { rows.add(" in {source_at(trace, step)}") }

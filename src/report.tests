@@ -84,3 +84,35 @@ test "a local hides a global, but only in its own frame" {
   expect ask(edit debugger, "print x") == `ok "global"`
   expect ask(edit debugger, "locals") == "error missing no call is open"
 }
+
+const rewrites = """
+  call f a:1 n=2
+  set n 3
+  set n 3
+  call f a:1 n=7
+  set ::total 1
+  return
+  set n 4
+  """
+
+test "the last change skips other frames' variables, and writes of the same value" {
+  var debugger = loaded(rewrites)
+  _ = ask(edit debugger, "goto 6")
+  expect ask(edit debugger, "changed n")
+    == "at 2 depth 1 in f a:1 | event set n 3 | ok step 2 from 2 to 3"
+  expect ask(edit debugger, "changed total").ends_with("ok step 5 from unset to 1")
+  expect ask(edit debugger, "changed other") == "ok never"
+  expect debugger.step == 6
+
+  _ = ask(edit debugger, "goto 5")
+  expect ask(edit debugger, "changed n").ends_with("ok step 4 from unset to 7")
+  expect ask(edit debugger, "changed n 1").ends_with("ok step 2 from 2 to 3")
+}
+
+test "asking again from each answer walks back through a variable's changes" {
+  var debugger = loaded(rewrites)
+  for (step, answer) in [(7, "step 2 from 2 to 3"), (2, "step 1 from unset to 2"), (1, "never")] {
+    _ = ask(edit debugger, "goto {step}")
+    expect ask(edit debugger, "changed n").ends_with("ok {answer}")
+  }
+}

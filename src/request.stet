@@ -9,6 +9,7 @@ pub type Query =
   | locals(level: Int, skip: Int)
   | globals(skip: Int)
   | print(name: Name, level: Int)
+  | last_change(name: Name, level: Int)
 
 pub type Request = upload | query(Query) | go_to(step: Int) | quit
 
@@ -21,6 +22,7 @@ const usages: List<Text> = [
   "locals [FRAME [SKIP]]",
   "globals [SKIP]",
   "print NAME [FRAME]",
+  "changed NAME [FRAME]",
   "quit",
 ]
 
@@ -34,6 +36,8 @@ pub fn parse(line: [u8]) -> Request {
     ["locals", ..] if words.size <= 3 => :query(:locals(count_at(words, 1), count_at(words, 2)))
     ["globals"] | ["globals", _] => :query(:globals(count_at(words, 1)))
     ["print", name] | ["print", name, _] => :query(:print(parse_name(name), count_at(words, 2)))
+    ["changed", name] | ["changed", name, _] =>
+      :query(:last_change(parse_name(name), count_at(words, 2)))
     ["quit"] => :quit
     else => refuse_with_usage(words.first() else "")
   }

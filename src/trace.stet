@@ -112,3 +112,18 @@ pub fn Trace.variables(self, frame: Int, step: Int) -> List<Variable> {
 
   found
 }
+
+// A variable's first write changes it. Writing the value that it already has doesn't.
+pub fn Trace.changes_at(self, variable: Variable, step: Int) -> Bool {
+  step > 0 and @value_at(variable, step) != @value_at(variable, step - 1)
+}
+
+// Returns the latest step before `step` that changed the variable.
+pub fn Trace.last_change(self, variable: Variable, step: Int) -> Int? {
+  writes = try @writes.get(variable)
+  for index in reverse 0..writes.partition_point(write => write < step) {
+    if @changes_at(variable, writes[index]) { return writes[index] }
+  }
+
+  none
+}
