@@ -3,12 +3,19 @@
 import ./refusal { refuse }
 import ./syntax { Name }
 import ./trace { Trace, Variable }
+import ./travel { Direction, Stop, Stride, Travel }
 
-pub type Debugger { pub readonly trace: Trace = Trace.new(), pub readonly step: Int = 0 }
+pub type Debugger {
+  pub readonly trace: Trace = Trace.new(),
+  pub readonly step: Int = 0,
+  pub readonly travel: Travel? = none,
+}
 
 pub fn Debugger.new() -> Debugger { Debugger {} }
 
 pub fn Debugger.has_trace(self) -> Bool { @trace.last_step() > 0 }
+
+pub fn Debugger.is_traveling(self) -> Bool { @travel is not none }
 
 pub fn Debugger.load(edit self, take trace: Trace) {
   @step = 0
@@ -23,6 +30,8 @@ pub fn Debugger.go_to(edit self, step: Int) {
   @step = step
 }
 
+// ## Looking
+
 // Level 0 is the innermost frame. It's there even when no call is open, for looking at globals.
 pub fn Debugger.frame(self, level: Int) -> Int {
   if level == 0 { return @trace.places[@step].frame }
@@ -32,4 +41,37 @@ pub fn Debugger.frame(self, level: Int) -> Int {
 
 pub fn Debugger.variable(self, name: Name, level: Int) -> Variable {
   @trace.resolve(name, @frame(level), @step)
+}
+
+// ## Traveling
+
+pub fn Debugger.depart(edit self, stride: Stride, direction: Direction) {
+  @travel = Travel { stride, direction, from: @step, frame: @trace.places[@step].frame }
+}
+
+// Travels at most `max_steps`, and returns why it stopped, or none if it's still traveling.
+pub fn Debugger.advance(edit self, max_steps: Int) -> Stop? {
+  for _ in 0..max_steps {
+    if @take_step() is some(stop) {
+      @travel = none
+      return stop
+    }
+  }
+
+  none
+}
+
+fn Debugger.take_step(edit self) -> Stop? {
+  travel = @travel else panic("only a travel takes steps")
+  next = @step + travel.direction.delta
+  if next < 0 { return :start }
+  if next > @trace.last_step() { return :end }
+
+  @step = next
+  if travel.has_arrived(@trace.places[next].frame) { :arrived } else { none }
+}
+
+pub fn Debugger.interrupt(edit self) {
+  if not @is_traveling() { refuse(:not_traveling, "there's nothing to interrupt") }
+  @travel = none
 }

@@ -20,3 +20,13 @@ pub fn ask(edit debugger: Debugger, line: Str) -> Text {
   :reply(reply) = action else panic("`{line}` needs a connection")
   reply.lines().join(" | ")
 }
+
+// Makes a move, and returns the step where it stopped and the reason, as in "8 arrived".
+pub fn stop_after(edit debugger: Debugger, move: Str) -> Text {
+  expect ask(edit debugger, move) == "ok traveling"
+  loop {
+    notice = session.travel_on(edit debugger) else continue
+    last_line = notice.lines().last() else panic("a notice isn't empty")
+    return "{debugger.step} {last_line.trim_prefix("stopped ")}"
+  }
+}

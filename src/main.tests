@@ -1,5 +1,7 @@
 // These tests run the real main on a simulated network and clock.
+import tasks
 import server/scenarios { checkpoint, send_sigterm, wait, write_bytes }
+import ./session { steps_per_slice }
 
 with scenarios
 
@@ -59,6 +61,54 @@ test "only a client with a trace may think for hours, and not in the middle of a
     expect send("thinker", "where\n") == "at 0 depth 0\nok\n"
     wait(9h)
     expect send("thinker", "") == "bye idle\n"
+  })
+}
+
+// Uploads a trace that takes a few slices to cross, and returns its last step.
+fn upload_long_trace(connection: Str) -> Int {
+  lines = "line 2\n".repeat(3 * steps_per_slice)
+  last_step = 3 * steps_per_slice + 1
+  expect send(connection, "upload\ncall main a.c:1\n{lines}end\n") == "ok {last_step} steps\n"
+  last_step
+}
+
+fn on_line_2(step: Int) -> Text { "at {step} depth 1 in main a.c:2\nevent line 2\n" }
+
+test "a long travel refuses other requests, and can be interrupted" {
+  with_server(() => {
+    _ = upload_long_trace("a")
+    position = on_line_2(2 * steps_per_slice)
+    expect send("a", "continue\nstack\ninterrupt\nwhere\n")
+      == "ok traveling\nerror traveling only interrupt is accepted until the travel stops\n"
+        + "ok\n{position}stopped interrupted\n{position}ok\n"
+  })
+}
+
+test "half of a request doesn't hold up a travel" {
+  with_server(() => {
+    position = on_line_2(upload_long_trace("a"))
+    expect send("a", "continue\nwhe") == "ok traveling\n{position}stopped end\n"
+    expect send("a", "re\n") == "{position}ok\n"
+  })
+}
+
+test "clients that travel at once don't affect each other" {
+  with_server(() => {
+    last_step = upload_long_trace("a")
+    _ = upload_long_trace("b")
+    _ = send("b", "goto {last_step}\n")
+    replies = simulate(
+      only: [],
+      () => tasks.map(
+        [("a", "continue\n"), ("b", "continue back\n"), ("c", "interrupt\n")],
+        ((name, line)) => send(name, line),
+      ),
+    )
+    expect replies == [
+      "ok traveling\n{on_line_2(last_step)}stopped end\n",
+      "ok traveling\nat 0 depth 0\nstopped start\n",
+      "error not_traveling there's nothing to interrupt\n",
+    ]
   })
 }
 

@@ -3,6 +3,7 @@ import ./debugger { Debugger }
 import ./refusal { refuse }
 import ./request { Query }
 import ./trace { Trace, Variable, outside }
+import ./travel { Stop }
 
 const page_size = 100
 
@@ -34,6 +35,11 @@ pub fn answer(debugger: Debugger, query: Query) -> Text {
       "{position_rows(trace, change)}ok step {change} from {before} to {after}\n"
     }
   }
+}
+
+// What a client is sent when a travel ends.
+pub fn stop_notice(debugger: Debugger, stop: Stop) -> Text {
+  "{position_rows(debugger.trace, debugger.step)}stopped {stop.name}\n"
 }
 
 // Says where a step is, and what happened there.

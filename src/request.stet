@@ -1,6 +1,7 @@
 // Parses a line into a request.
 import ./refusal { refuse }
 import ./syntax { Name, parse_count, parse_name }
+import ./travel { Direction, Stride }
 
 // A request that only looks. A `level` is a frame's number in the stack, where 0 is the innermost.
 pub type Query =
@@ -11,11 +12,22 @@ pub type Query =
   | print(name: Name, level: Int)
   | last_change(name: Name, level: Int)
 
-pub type Request = upload | query(Query) | go_to(step: Int) | quit
+pub type Request =
+  | upload
+  | query(Query)
+  | go_to(step: Int)
+  | move(Stride, Direction)
+  | interrupt
+  | quit
 
 // How each request is written. Each begins with the request's name.
 const usages: List<Text> = [
   "upload",
+  "step [back]",
+  "next [back]",
+  "finish [back]",
+  "continue [back]",
+  "interrupt",
   "goto STEP",
   "where",
   "stack [SKIP]",
@@ -30,6 +42,9 @@ pub fn parse(line: [u8]) -> Request {
   words = syntax.split_words(line)
   match words {
     ["upload"] => :upload
+    [name] if stride_named(name) is some(stride) => :move(stride, :forward)
+    [name, "back"] if stride_named(name) is some(stride) => :move(stride, :backward)
+    ["interrupt"] => :interrupt
     ["goto", step] => :go_to(parse_count(step))
     ["where"] => :query(:position)
     ["stack"] | ["stack", _] => :query(:stack(count_at(words, 1)))
@@ -41,6 +56,14 @@ pub fn parse(line: [u8]) -> Request {
     ["quit"] => :quit
     else => refuse_with_usage(words.first() else "")
   }
+}
+
+table stride_named(name: Str) -> Stride? {
+  "step"     => :into
+  "next"     => :over
+  "finish"   => :out
+  "continue" => :onward
+  else       => none
 }
 
 // An optional number, which is 0 if it's left out.

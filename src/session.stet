@@ -1,19 +1,35 @@
 // Carries out requests. Nothing here waits, so its tests need no network.
 import ./debugger { Debugger }
+import ./refusal { refuse }
 import ./report
 import ./request { Request }
 import ./upload { Upload }
+
+// How far a travel goes before the server looks for an interruption.
+pub const steps_per_slice = 4096
 
 // What the connection has to do next.
 pub type Action = reply(Text) | read_upload | close
 
 pub fn respond(edit debugger: Debugger, request: Request) -> Action {
+  if debugger.is_traveling() and request is not :interrupt {
+    refuse(:traveling, "only interrupt is accepted until the travel stops")
+  }
+
   match request {
     :upload => :read_upload
     :query(query) => :reply(report.answer(debugger, query))
     :go_to(step) => {
       debugger.go_to(step)
       :reply(report.answer(debugger, :position))
+    }
+    :move(stride, direction) => {
+      debugger.depart(stride, direction)
+      :reply("ok traveling\n")
+    }
+    :interrupt => {
+      debugger.interrupt()
+      :reply("ok\n{report.stop_notice(debugger, :interrupted)}")
     }
     :quit => :close
   }
@@ -24,4 +40,10 @@ pub fn finish_upload(edit debugger: Debugger, take upload: Upload) -> Text {
   trace = upload.finish() catch refusal { return refusal.line() }
   debugger.load(trace)
   "ok {debugger.trace.last_step()} steps\n"
+}
+
+// Takes a travel one slice further, and returns the notice to send if it stopped.
+pub fn travel_on(edit debugger: Debugger) -> Text? {
+  stop = try debugger.advance(steps_per_slice)
+  report.stop_notice(debugger, stop)
 }

@@ -4,14 +4,16 @@ import tasks
 import server/listener
 import ./debugger { Debugger }
 import ./refusal { Refusal, refuse }
-import ./request { Request }
-import ./session
+import ./request
+import ./session { Action }
 import ./upload { Upload }
 
 const max_line_size = 4096
 
 // How long a programmer who has uploaded a trace may be silent between requests.
 const thinking_time = 8h
+
+const never_woken = tasks.Notify.new()
 
 pub const options: listener.Options = listener.Options {
   read_timeout: 60s,
@@ -22,8 +24,7 @@ pub const options: listener.Options = listener.Options {
 pub fn handle_connection(edit connection: listener.Connection) {
   var debugger = Debugger.new()
   loop {
-    connection.mark_idle()  // A shutdown doesn't wait for a connection that is between requests.
-    action = session.respond(edit debugger, read_request(edit connection)) catch Refusal(refusal) {
+    action = next_action(edit connection, edit debugger) catch Refusal(refusal) {
       connection.send(refusal.line())
 
       // A client that hasn't uploaded anything may be speaking some other protocol.
@@ -42,8 +43,22 @@ pub fn handle_connection(edit connection: listener.Connection) {
   }
 }
 
-fn read_request(edit connection: listener.Connection) -> Request {
-  request.parse(read_line(edit connection))
+// Waits for a request and carries it out, or returns a notice if a travel stops first.
+fn next_action(edit connection: listener.Connection, edit debugger: Debugger) -> Action {
+  connection.mark_idle()  // A shutdown doesn't wait for a connection that is between requests.
+  while debugger.is_traveling() {
+    if session.travel_on(edit debugger) is some(notice) { return :reply(notice) }
+    if not tasks.yield_now() { fail listener.EndReason.aborted }
+    if has_whole_line(edit connection) { break }
+  }
+
+  session.respond(edit debugger, request.parse(read_line(edit connection)))
+}
+
+// Takes in what has arrived, without waiting for more.
+fn has_whole_line(edit connection: listener.Connection) -> Bool {
+  _ = connection.wait_for_more_input_or(never_woken, 0s, () => false)
+  connection.buffered().has('\n') or connection.buffered_size() > max_line_size + 1
 }
 
 // A line that's too long is skipped and refused.

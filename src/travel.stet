@@ -1,0 +1,26 @@
+// The ways to move through a trace, and where each of them is headed.
+
+pub table Direction | delta: Int {
+  forward           | 1
+  backward          | -1
+}
+
+pub type Stride = into | over | out | onward
+
+// A move that's under way. `frame` is the one that was running at the step `from`.
+pub data Travel { stride: Stride, direction: Direction, from: Int, frame: Int }
+
+// Whether the travel is complete when it reaches a step where `frame` is running. Frames are
+// numbered in the order of their calls, so in either direction a greater one is inside a call that
+// was made from this frame, and a lesser one is further out.
+pub fn Travel.has_arrived(self, frame: Int) -> Bool {
+  match @stride {
+    :into => true
+    :over => frame <= @frame
+    :out => frame < @frame
+    :onward => false
+  }
+}
+
+// Why a travel stopped. `start` and `end` mean that it ran out of trace.
+pub type Stop = arrived | start | end | interrupted

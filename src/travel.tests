@@ -1,0 +1,62 @@
+import ./helpers { ask, loaded, stop_after }
+
+const recursive = """
+  call main a:1
+  call f a:10 n=2
+  line 11
+  call f a:10 n=1
+  line 11
+  call f a:10 n=0
+  return 1
+  return 1
+  line 12
+  return 2
+  call crash a:20
+  line 21
+  """
+
+test "each move stops where it should" {
+  var debugger = loaded(recursive)
+  for (from, move, stop) in [
+    (3, "step", "4 arrived"),
+    (4, "step back", "3 arrived"),
+    (3, "next", "8 arrived"),
+    (8, "next", "9 arrived"),
+    (9, "next", "10 arrived"),
+    (8, "next back", "3 arrived"),
+    (4, "next back", "3 arrived"),
+    (4, "finish", "8 arrived"),
+    (7, "finish back", "3 arrived"),
+    (11, "step", "12 arrived"),
+    (1, "step back", "0 arrived"),
+    (5, "continue", "12 end"),
+    (5, "continue back", "0 start"),
+    (10, "next", "12 end"),
+    (12, "step", "12 end"),
+    (0, "step back", "0 start"),
+    (0, "finish", "12 end"),
+  ] {
+    _ = ask(edit debugger, "goto {from}")
+    expect (from, move, stop_after(edit debugger, move)) == (from, move, stop)
+  }
+}
+
+test "a travel goes a slice at a time, and an interruption leaves it where it has reached" {
+  var debugger = loaded(recursive)
+  expect ask(edit debugger, "interrupt") == "error not_traveling there's nothing to interrupt"
+  expect ask(edit debugger, "continue") == "ok traveling"
+  expect debugger.advance(2) is none and debugger.advance(1) is none
+  expect ask(edit debugger, "interrupt")
+    == "ok | at 3 depth 2 in f a:11 | event line 11 | stopped interrupted"
+  expect stop_after(edit debugger, "next") == "8 arrived"
+}
+
+test "while traveling, every other request is refused" {
+  var debugger = loaded(recursive)
+  _ = ask(edit debugger, "continue")
+  before = copy debugger
+  line =
+    each("where", "stack", "locals", "print n", "changed n", "goto 1", "step", "upload", "quit")
+  expect ask(edit debugger, line).starts_with("error traveling ")
+  expect debugger == before
+}
