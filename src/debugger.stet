@@ -1,14 +1,21 @@
 // One programmer's trace, and her position in it. The position is only a step's number. All that
 // she sees there is looked up in the trace, so it can't depend on how she arrived.
+import ./breakpoint { Breakpoint }
 import ./refusal { refuse }
 import ./syntax { Name }
 import ./trace { Trace, Variable }
 import ./travel { Direction, Stop, Stride, Travel }
 
+pub const max_breakpoints = 256
+
+pub data Numbered { id: Int, breakpoint: Breakpoint }
+
 pub type Debugger {
   pub readonly trace: Trace = Trace.new(),
   pub readonly step: Int = 0,
   pub readonly travel: Travel? = none,
+  pub readonly breakpoints: List<Numbered> = [],
+  last_id: Int = 0,
 }
 
 pub fn Debugger.new() -> Debugger { Debugger {} }
@@ -17,6 +24,7 @@ pub fn Debugger.has_trace(self) -> Bool { @trace.last_step() > 0 }
 
 pub fn Debugger.is_traveling(self) -> Bool { @travel is not none }
 
+// The breakpoints are kept, since the new trace is likely another run of the same program.
 pub fn Debugger.load(edit self, take trace: Trace) {
   @step = 0
   @trace = trace
@@ -41,6 +49,29 @@ pub fn Debugger.frame(self, level: Int) -> Int {
 
 pub fn Debugger.variable(self, name: Name, level: Int) -> Variable {
   @trace.resolve(name, @frame(level), @step)
+}
+
+// ## Breakpoints
+
+// Returns its id.
+pub fn Debugger.add_breakpoint(edit self, take breakpoint: Breakpoint) -> Int {
+  if @breakpoints.size >= max_breakpoints {
+    refuse(:limit, "a session can have {max_breakpoints} breakpoints")
+  }
+
+  @last_id += 1
+  @breakpoints.push(Numbered { id: @last_id, breakpoint })
+  @last_id
+}
+
+pub fn Debugger.delete_breakpoint(edit self, id: Int) {
+  index = @breakpoints.find_where(each => each.id == id)
+    else refuse(:missing, "there's no breakpoint {id}")
+  _ = @breakpoints.remove(index)
+}
+
+fn Debugger.hits_at(self, step: Int) -> List<Int> {
+  @breakpoints.filter_map(each => if each.breakpoint.is_hit(@trace, step) { each.id } else { none })
 }
 
 // ## Traveling
@@ -68,6 +99,8 @@ fn Debugger.take_step(edit self) -> Stop? {
   if next > @trace.last_step() { return :end }
 
   @step = next
+  hits = @hits_at(next)
+  if not hits.is_empty() { return :breakpoints(hits) }
   if travel.has_arrived(@trace.places[next].frame) { :arrived } else { none }
 }
 

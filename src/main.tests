@@ -46,6 +46,14 @@ test "a mistake or a bad upload doesn't cost a programmer her session" {
   })
 }
 
+test "a new trace starts at step 0, and keeps the breakpoints" {
+  with_server(() => {
+    _ = send("a", "upload\ncall f a.c:1\nline 2\nend\nbreak call g\ngoto 2\n")
+    expect send("a", "upload\ncall g b.c:5\nend\ncontinue\n")
+      == "ok 1 steps\nok traveling\nat 1 depth 1 in g b.c:5\nevent call g b.c:5\nstopped breakpoint 1\n"
+  })
+}
+
 test "only a client with a trace may think for hours, and not in the middle of an upload" {
   with_server(() => {
     for name in ["thinker", "stalled"] {

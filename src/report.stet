@@ -34,12 +34,24 @@ pub fn answer(debugger: Debugger, query: Query) -> Text {
       after = shown_value(trace, variable, change)
       "{position_rows(trace, change)}ok step {change} from {before} to {after}\n"
     }
+    :breakpoints => {
+      rows = debugger.breakpoints.map(each => "breakpoint {each.id} {each.breakpoint}\n")
+      "{rows.join("")}ok {rows.size} breakpoints\n"
+    }
   }
 }
 
 // What a client is sent when a travel ends.
 pub fn stop_notice(debugger: Debugger, stop: Stop) -> Text {
-  "{position_rows(debugger.trace, debugger.step)}stopped {stop.name}\n"
+  reason: Text = match stop {
+    :breakpoints(ids) => "breakpoint {ids.map(id => "{id}").join(" ")}"
+    :arrived => "arrived"
+    :start => "start"
+    :end => "end"
+    :interrupted => "interrupted"
+  }
+
+  "{position_rows(debugger.trace, debugger.step)}stopped {reason}\n"
 }
 
 // Says where a step is, and what happened there.

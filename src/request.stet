@@ -1,4 +1,5 @@
 // Parses a line into a request.
+import ./breakpoint { Breakpoint }
 import ./refusal { refuse }
 import ./syntax { Name, parse_count, parse_name }
 import ./travel { Direction, Stride }
@@ -11,6 +12,7 @@ pub type Query =
   | globals(skip: Int)
   | print(name: Name, level: Int)
   | last_change(name: Name, level: Int)
+  | breakpoints
 
 pub type Request =
   | upload
@@ -18,6 +20,8 @@ pub type Request =
   | go_to(step: Int)
   | move(Stride, Direction)
   | interrupt
+  | add_breakpoint(Breakpoint)
+  | delete_breakpoint(id: Int)
   | quit
 
 // How each request is written. Each begins with the request's name.
@@ -35,6 +39,9 @@ const usages: List<Text> = [
   "globals [SKIP]",
   "print NAME [FRAME]",
   "changed NAME [FRAME]",
+  breakpoint.usage,
+  "delete BREAKPOINT",
+  "breakpoints",
   "quit",
 ]
 
@@ -53,6 +60,9 @@ pub fn parse(line: [u8]) -> Request {
     ["print", name] | ["print", name, _] => :query(:print(parse_name(name), count_at(words, 2)))
     ["changed", name] | ["changed", name, _] =>
       :query(:last_change(parse_name(name), count_at(words, 2)))
+    ["break", ..] => :add_breakpoint(breakpoint.parse(words[1..]))
+    ["delete", id] => :delete_breakpoint(parse_count(id))
+    ["breakpoints"] => :query(:breakpoints)
     ["quit"] => :quit
     else => refuse_with_usage(words.first() else "")
   }

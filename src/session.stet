@@ -5,7 +5,8 @@ import ./report
 import ./request { Request }
 import ./upload { Upload }
 
-// How far a travel goes before the server looks for an interruption.
+// How far a travel goes before the server looks for an interruption, if it has no breakpoints to
+// test. With them it goes less far, so that a slice takes about as long.
 pub const steps_per_slice = 4096
 
 // What the connection has to do next.
@@ -31,6 +32,11 @@ pub fn respond(edit debugger: Debugger, request: Request) -> Action {
       debugger.interrupt()
       :reply("ok\n{report.stop_notice(debugger, :interrupted)}")
     }
+    :add_breakpoint(breakpoint) => :reply("ok breakpoint {debugger.add_breakpoint(breakpoint)}\n")
+    :delete_breakpoint(id) => {
+      debugger.delete_breakpoint(id)
+      :reply("ok\n")
+    }
     :quit => :close
   }
 }
@@ -44,6 +50,7 @@ pub fn finish_upload(edit debugger: Debugger, take upload: Upload) -> Text {
 
 // Takes a travel one slice further, and returns the notice to send if it stopped.
 pub fn travel_on(edit debugger: Debugger) -> Text? {
-  stop = try debugger.advance(steps_per_slice)
+  work_per_step = 1 + debugger.breakpoints.size
+  stop = try debugger.advance(steps_per_slice.ceil_div(work_per_step))
   report.stop_notice(debugger, stop)
 }

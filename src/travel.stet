@@ -23,4 +23,4 @@ pub fn Travel.has_arrived(self, frame: Int) -> Bool {
 }
 
 // Why a travel stopped. `start` and `end` mean that it ran out of trace.
-pub type Stop = arrived | start | end | interrupted
+pub type Stop = breakpoints(ids: List<Int>) | arrived | start | end | interrupted

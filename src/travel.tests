@@ -55,8 +55,20 @@ test "while traveling, every other request is refused" {
   var debugger = loaded(recursive)
   _ = ask(edit debugger, "continue")
   before = copy debugger
-  line =
-    each("where", "stack", "locals", "print n", "changed n", "goto 1", "step", "upload", "quit")
+  line = each(
+    "where",
+    "stack",
+    "locals",
+    "print n",
+    "changed n",
+    "goto 1",
+    "step",
+    "upload",
+    "quit",
+    "break call f",
+    "delete 1",
+    "breakpoints",
+  )
   expect ask(edit debugger, line).starts_with("error traveling ")
   expect debugger == before
 }

@@ -1,0 +1,48 @@
+// Where a travel has to stop. That depends only on the step, so it's the same in both directions.
+import ./refusal { refuse }
+import ./syntax { Location, Name, parse_location, parse_name }
+import ./trace { Trace }
+
+pub type Site = line(Location) | call(function: Text) | change(Name)
+
+pub data Breakpoint { site: Site }
+
+pub const usage = "break line FILE:LINE, break call FUNCTION or break change NAME"
+
+pub fn parse(words: [Str]) -> Breakpoint {
+  site: Site = match words {
+    ["line", location] => :line(parse_location(location))
+    ["call", function] => :call(function)
+    ["change", name] => :change(parse_name(name))
+    else => refuse(:syntax, "expected {usage}")
+  }
+
+  Breakpoint { site }
+}
+
+pub Breakpoint is Shown {
+  fn text(self) -> Text {
+    match @site {
+      :line(location) => "line {location}"
+      :call(function) => "call {function}"
+      :change(name) => "change {name}"
+    }
+  }
+}
+
+pub fn Breakpoint.is_hit(self, trace: Trace, step: Int) -> Bool { @site.is_at(trace, step) }
+
+fn Site.is_at(self, trace: Trace, step: Int) -> Bool {
+  if step == 0 { return false }
+  place = trace.places[step]
+  match (self, trace.events[step - 1]) {
+    (:line(location), :line(_) | :call(_)) => {
+      place.line == location.line and trace.call_of(place.frame).location.file == location.file
+    }
+    (:call(function), :call(call)) => call.function == function
+    (:change(name), :set(_, _) | :call(_)) => {
+      trace.changes_at(trace.resolve(name, place.frame, step), step)
+    }
+    else => false
+  }
+}

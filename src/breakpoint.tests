@@ -1,0 +1,82 @@
+import ./debugger { max_breakpoints }
+import ./helpers { ask, loaded, stop_after }
+import ./session
+
+const run = """
+  call main a:1
+  line 10
+  call f b:10 n=1
+  line 11
+  set n 1
+  call f b:10 n=0
+  line 11
+  set ::n 5
+  return
+  set n 2
+  return
+  line 11
+  """
+
+// The steps at which `continue` stops, which have to be the same on the way back.
+fn stops(breakpoint: Str) -> List<Int> {
+  var debugger = loaded(run + "\nreturn"), forward = List<Int>(), backward = List<Int>()
+  expect ask(edit debugger, "break {breakpoint}") == "ok breakpoint 1"
+  while stop_after(edit debugger, "continue").ends_with(" breakpoint 1") {
+    forward.push(debugger.step)
+  }
+
+  while stop_after(edit debugger, "continue back").ends_with(" breakpoint 1") {
+    backward.push(debugger.step)
+  }
+
+  expect backward.reversed() == forward
+  forward
+}
+
+expect stops("line b:11") == [4, 7]
+expect stops("line b:10") == [3, 6]
+expect stops("line a:10") == [2]
+expect stops("line c:10").is_empty()
+expect stops("call f") == [3, 6]
+expect stops("change n") == [3, 6, 10]
+expect stops("change ::n") == [8]
+
+test "a breakpoint cuts any move short, and is reported even where the move would have ended" {
+  var debugger = loaded(run)
+  _ = ask(edit debugger, "break line b:11")
+  for (from, move, stop) in [
+    (2, "next", "4 breakpoint 1"),
+    (5, "next", "7 breakpoint 1"),
+    (9, "next back", "7 breakpoint 1"),
+    (4, "finish", "7 breakpoint 1"),
+    (3, "step", "4 breakpoint 1"),
+    (4, "step", "5 arrived"),
+  ] {
+    _ = ask(edit debugger, "goto {from}")
+    expect (from, move, stop_after(edit debugger, move)) == (from, move, stop)
+  }
+}
+
+test "a stop names every breakpoint that it hit, and a deleted one's number isn't used again" {
+  var debugger = loaded(run)
+  for site in ["call f", "line a:10", "line b:10", "call g"] {
+    _ = ask(edit debugger, "break {site}")
+  }
+
+  expect ask(edit debugger, "delete 2") == "ok"
+  expect ask(edit debugger, "delete 4") == "ok"
+  expect ask(edit debugger, "delete 4") == "error missing there's no breakpoint 4"
+  expect ask(edit debugger, "break change ::n") == "ok breakpoint 5"
+  expect ask(edit debugger, "breakpoints")
+    == "breakpoint 1 call f | breakpoint 3 line b:10 | breakpoint 5 change ::n | ok 3 breakpoints"
+  expect stop_after(edit debugger, "continue") == "3 breakpoint 1 3"
+}
+
+test "breakpoints are limited, and the more there are, the shorter a slice of travel is" {
+  var debugger = loaded("call f a:1\n".repeat(100))
+  for _ in 0..max_breakpoints { expect ask(edit debugger, "break call g").starts_with("ok ") }
+  expect ask(edit debugger, "break call g").starts_with("error limit ")
+  _ = ask(edit debugger, "continue")
+  expect session.travel_on(edit debugger) is none
+  expect 0 < debugger.step < 100
+}
