@@ -1,36 +1,53 @@
 // Where a travel has to stop. That depends only on the step, so it's the same in both directions.
+import ./condition { Condition }
 import ./refusal { refuse }
 import ./syntax { Location, Name, parse_location, parse_name }
 import ./trace { Trace }
 
 pub type Site = line(Location) | call(function: Text) | change(Name)
 
-pub data Breakpoint { site: Site }
+pub data Breakpoint { site: Site, condition: Condition? }
 
-pub const usage = "break line FILE:LINE, break call FUNCTION or break change NAME"
+pub const usage = "break (line FILE:LINE | call FUNCTION | change NAME) [if CONDITION]"
 
 pub fn parse(words: [Str]) -> Breakpoint {
-  site: Site = match words {
+  match words {
+    [_, _] => Breakpoint { site: parse_site(words), condition: none }
+    [_, _, "if", ..] => Breakpoint {
+      site: parse_site(words[..2]),
+      condition: condition.parse(words[3..]),
+    }
+    else => refuse(:syntax, "expected {usage}")
+  }
+}
+
+fn parse_site(words: [Str]) -> Site {
+  match words {
     ["line", location] => :line(parse_location(location))
     ["call", function] => :call(function)
     ["change", name] => :change(parse_name(name))
     else => refuse(:syntax, "expected {usage}")
   }
-
-  Breakpoint { site }
 }
 
 pub Breakpoint is Shown {
   fn text(self) -> Text {
-    match @site {
+    site: Text = match @site {
       :line(location) => "line {location}"
       :call(function) => "call {function}"
       :change(name) => "change {name}"
     }
+
+    if @condition is some(required) { "{site} if {required}" } else { site }
   }
 }
 
-pub fn Breakpoint.is_hit(self, trace: Trace, step: Int) -> Bool { @site.is_at(trace, step) }
+// Roughly how much work it takes to test at one step.
+pub fn Breakpoint.work(self) -> Int { 1 + (@condition?.comparison_count() else 0) }
+
+pub fn Breakpoint.is_hit(self, trace: Trace, step: Int) -> Bool {
+  @site.is_at(trace, step) and (@condition?.holds(trace, step) else true)
+}
 
 fn Site.is_at(self, trace: Trace, step: Int) -> Bool {
   if step == 0 { return false }

@@ -40,6 +40,10 @@ expect stops("line c:10").is_empty()
 expect stops("call f") == [3, 6]
 expect stops("change n") == [3, 6, 10]
 expect stops("change ::n") == [8]
+expect stops("line b:11 if n == 0") == [7]
+expect stops("call f if n > 0") == [3]
+expect stops("change n if ::n == 5") == [10]
+expect stops("line a:11 if n == 5") == [12]
 
 test "a breakpoint cuts any move short, and is reported even where the move would have ended" {
   var debugger = loaded(run)
@@ -66,9 +70,9 @@ test "a stop names every breakpoint that it hit, and a deleted one's number isn'
   expect ask(edit debugger, "delete 2") == "ok"
   expect ask(edit debugger, "delete 4") == "ok"
   expect ask(edit debugger, "delete 4") == "error missing there's no breakpoint 4"
-  expect ask(edit debugger, "break change ::n") == "ok breakpoint 5"
+  expect ask(edit debugger, "break change ::n if n > 1") == "ok breakpoint 5"
   expect ask(edit debugger, "breakpoints")
-    == "breakpoint 1 call f | breakpoint 3 line b:10 | breakpoint 5 change ::n | ok 3 breakpoints"
+    == "breakpoint 1 call f | breakpoint 3 line b:10 | breakpoint 5 change ::n if n > 1 | ok 3 breakpoints"
   expect stop_after(edit debugger, "continue") == "3 breakpoint 1 3"
 }
 

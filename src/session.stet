@@ -50,7 +50,7 @@ pub fn finish_upload(edit debugger: Debugger, take upload: Upload) -> Text {
 
 // Takes a travel one slice further, and returns the notice to send if it stopped.
 pub fn travel_on(edit debugger: Debugger) -> Text? {
-  work_per_step = 1 + debugger.breakpoints.size
+  work_per_step = 1 + debugger.breakpoints.sum(each => each.breakpoint.work())
   stop = try debugger.advance(steps_per_slice.ceil_div(work_per_step))
   report.stop_notice(debugger, stop)
 }

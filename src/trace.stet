@@ -84,6 +84,8 @@ pub fn Trace.stack(self, step: Int) -> List<Int> {
 
 // Returns none if the variable hasn't been written by `step`.
 pub fn Trace.value_at(self, variable: Variable, step: Int) -> read Value? {
+  from self
+
   writes = try @writes.get(variable)
   count = writes.partition_point(write => write <= step)
   if count == 0 { return none }
