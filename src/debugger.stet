@@ -7,6 +7,7 @@ import ./trace { Trace, Variable }
 import ./travel { Direction, Stop, Stride, Travel }
 
 pub const max_breakpoints = 256
+pub const max_watches = 256
 
 pub data Numbered { id: Int, breakpoint: Breakpoint }
 
@@ -16,6 +17,7 @@ pub type Debugger {
   pub readonly travel: Travel? = none,
   pub readonly breakpoints: List<Numbered> = [],
   last_id: Int = 0,
+  pub readonly watches: List<Name> = [],
 }
 
 pub fn Debugger.new() -> Debugger { Debugger {} }
@@ -24,7 +26,7 @@ pub fn Debugger.has_trace(self) -> Bool { @trace.last_step() > 0 }
 
 pub fn Debugger.is_traveling(self) -> Bool { @travel is not none }
 
-// The breakpoints are kept, since the new trace is likely another run of the same program.
+// Breakpoints and watches are kept, since the new trace is likely another run of the same program.
 pub fn Debugger.load(edit self, take trace: Trace) {
   @step = 0
   @trace = trace
@@ -49,6 +51,17 @@ pub fn Debugger.frame(self, level: Int) -> Int {
 
 pub fn Debugger.variable(self, name: Name, level: Int) -> Variable {
   @trace.resolve(name, @frame(level), @step)
+}
+
+pub fn Debugger.watch(edit self, name: Name) {
+  if @watches.has(name) { return }
+  if @watches.size >= max_watches { refuse(:limit, "a session can have {max_watches} watches") }
+  @watches.push(name)
+}
+
+pub fn Debugger.unwatch(edit self, name: Name) {
+  index = @watches.find(name) else refuse(:missing, "{name} isn't watched")
+  _ = @watches.remove(index)
 }
 
 // ## Breakpoints

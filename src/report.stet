@@ -10,7 +10,7 @@ const page_size = 100
 pub fn answer(debugger: Debugger, query: Query) -> Text {
   (trace, step) = (debugger.trace, debugger.step)
   match query {
-    :position => "{position_rows(trace, step)}ok\n"
+    :position => "{stop_rows(debugger)}ok\n"
     :stack(skip) => {
       callers = trace.stack(step)
       page(
@@ -51,7 +51,18 @@ pub fn stop_notice(debugger: Debugger, stop: Stop) -> Text {
     :interrupted => "interrupted"
   }
 
-  "{position_rows(debugger.trace, debugger.step)}stopped {reason}\n"
+  "{stop_rows(debugger)}stopped {reason}\n"
+}
+
+// The current position, and the watched variables.
+fn stop_rows(debugger: Debugger) -> Text {
+  (trace, step) = (debugger.trace, debugger.step)
+  var rows = position_rows(trace, step)
+  for name in debugger.watches {
+    rows.add("watch {name} {shown_value(trace, debugger.variable(name, 0), step)}\n")
+  }
+
+  rows
 }
 
 // Says where a step is, and what happened there.

@@ -1,4 +1,6 @@
+import ./debugger { max_watches }
 import ./helpers { ask, loaded }
+import ./session
 
 const nested = """
   call main app.py:1
@@ -115,4 +117,25 @@ test "asking again from each answer walks back through a variable's changes" {
     _ = ask(edit debugger, "goto {step}")
     expect ask(edit debugger, "changed n").ends_with("ok {answer}")
   }
+}
+
+test "watched variables are shown at each stop, as the running frame sees them" {
+  var debugger = loaded(rewrites)
+  for name in ["n", "::total", "n"] { expect ask(edit debugger, "watch {name}") == "ok" }
+  expect ask(edit debugger, "goto 4").ends_with("n=7 | watch n 7 | watch ::total unset | ok")
+
+  _ = ask(edit debugger, "finish")
+  expect session.travel_on(edit debugger)
+    == "at 6 depth 1 in f a:1\nevent return\nwatch n 3\nwatch ::total 1\nstopped arrived\n"
+
+  expect ask(edit debugger, "unwatch n") == "ok"
+  expect ask(edit debugger, "unwatch n") == "error missing n isn't watched"
+  expect ask(edit debugger, "where").ends_with("event return | watch ::total 1 | ok")
+}
+
+test "watches are limited" {
+  var debugger = loaded(rewrites)
+  for index in 0..max_watches { expect ask(edit debugger, "watch v{index}") == "ok" }
+  expect ask(edit debugger, "watch n").starts_with("error limit ")
+  expect ask(edit debugger, "watch v0") == "ok"
 }

@@ -22,6 +22,8 @@ pub type Request =
   | interrupt
   | add_breakpoint(Breakpoint)
   | delete_breakpoint(id: Int)
+  | watch(Name)
+  | unwatch(Name)
   | quit
 
 // How each request is written. Each begins with the request's name.
@@ -42,6 +44,8 @@ const usages: List<Text> = [
   breakpoint.usage,
   "delete BREAKPOINT",
   "breakpoints",
+  "watch NAME",
+  "unwatch NAME",
   "quit",
 ]
 
@@ -63,6 +67,8 @@ pub fn parse(line: [u8]) -> Request {
     ["break", ..] => :add_breakpoint(breakpoint.parse(words[1..]))
     ["delete", id] => :delete_breakpoint(parse_count(id))
     ["breakpoints"] => :query(:breakpoints)
+    ["watch", name] => :watch(parse_name(name))
+    ["unwatch", name] => :unwatch(parse_name(name))
     ["quit"] => :quit
     else => refuse_with_usage(words.first() else "")
   }

@@ -37,6 +37,14 @@ pub fn respond(edit debugger: Debugger, request: Request) -> Action {
       debugger.delete_breakpoint(id)
       :reply("ok\n")
     }
+    :watch(name) => {
+      debugger.watch(name)
+      :reply("ok\n")
+    }
+    :unwatch(name) => {
+      debugger.unwatch(name)
+      :reply("ok\n")
+    }
     :quit => :close
   }
 }

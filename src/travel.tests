@@ -68,6 +68,8 @@ test "while traveling, every other request is refused" {
     "break call f",
     "delete 1",
     "breakpoints",
+    "watch n",
+    "unwatch n",
   )
   expect ask(edit debugger, line).starts_with("error traveling ")
   expect debugger == before
