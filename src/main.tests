@@ -54,6 +54,15 @@ test "a new trace starts at step 0, and keeps the breakpoints" {
   })
 }
 
+test "an upload that's cut off affects nobody else" {
+  with_server(() => {
+    expect send("a", "upload\ncall f a.c:1\nend\n") == "ok 1 steps\n"
+    expect send("b", "upload\ncall g b.c:1\nli") == ""
+    scenarios.close("b")
+    expect send("a", "goto 1\n") == "at 1 depth 1 in f a.c:1\nevent call f a.c:1\nok\n"
+  })
+}
+
 test "only a client with a trace may think for hours, and not in the middle of an upload" {
   with_server(() => {
     for name in ["thinker", "stalled"] {

@@ -1,7 +1,7 @@
 // Why a request was refused. A client gets this as `error CODE MESSAGE`.
 
 // README.md explains each code.
-pub type Code = unknown | syntax | bad_trace | missing | limit | traveling | not_traveling
+pub type Code = unknown | syntax | bad_trace | missing | limit | full | traveling | not_traveling
 
 pub data Refusal { code: Code, message: Text }
 

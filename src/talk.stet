@@ -1,5 +1,6 @@
 // Handles one connection: it reads each request, and sends the reply.
 import net
+import runtime
 import tasks
 import server/listener
 import ./debugger { Debugger }
@@ -19,6 +20,7 @@ pub const options: listener.Options = listener.Options {
   read_timeout: 60s,
   shutdown_timeout: 4s,
   files_per_connection: 0,
+  memory_per_connection: 8 << 20,  // A modest trace. Large ones are admitted by is_memory_short.
 }
 
 pub fn handle_connection(edit connection: listener.Connection) {
@@ -78,8 +80,20 @@ fn read_upload(edit connection: listener.Connection) -> Upload {
     }
 
     if line.trim() == "end" { return upload }
+    if is_memory_short() {
+      upload.abandon(Refusal { code: :full, message: "the server is short of memory" })
+    }
+
     upload.add_line(line)
   }
+}
+
+// Not far past half of its memory limit, the runtime ends a large session that grows. That would
+// cost its programmer the trace and breakpoints that she has, so her upload is refused first.
+fn is_memory_short() -> Bool {
+  runtime.read(:memory) is some(used)
+    and runtime.read(:memory_limit) is some(limit)
+    and used > limit / 2
 }
 
 // The listener calls this whenever a connection ends, unless handle_connection returned normally.

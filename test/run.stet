@@ -1,0 +1,117 @@
+// Tries the built server for what a simulation can't show: real sockets, the largest traces, an
+// interruption that arrives in the middle of a travel, and running short of memory.
+import exec
+import net
+import settings
+import server/listener { Connection }
+
+const max_steps = 1_000_000
+
+// Runs `scenario` against a server with that much memory. The server then has to stop cleanly.
+fn with_server(port: net.Port, memory: Str, scenario: fn()) {
+  program = Env.get("PROGRAM") else panic("PROGRAM isn't set")
+  command = exec.any_program(program, ["--listen", "127.0.0.1:{port}"])
+  env: List<exec.Variable> = [exec.Variable { name: "STET_MEMORY", value: memory }]
+  :started(server) = exec.start(command, exec.Start { output: :pipe, error: :inherit, env })
+    else panic("the server didn't start")
+  if Exec.stream(server, :output)?.next() is none { panic("the server didn't start") }
+
+  scenario()
+  if exec.stop(server, :term, 10s) is not :exited(0) { panic("the server didn't stop cleanly") }
+}
+
+unique type Client { socket: net.Conn, connection: Connection }
+
+fn Client.new(port: net.Port) -> Client {
+  socket = net.connect("127.0.0.1", port) catch e { panic("couldn't connect: {e}") }
+  connection = listener.wrap_outgoing(socket.id(), 60s)
+  Client { socket, connection }
+}
+
+// Reads a reply or a notice, whose last line has to begin with `expected`.
+fn Client.receive(edit self, expected: Str) {
+  loop {
+    line = @connection.read_line(8192).utf8_lossy() catch e { panic("no reply: {e}") }
+    if line.cut(' ').0 is not "ok" | "error" | "stopped" | "bye" { continue }
+    if not line.starts_with(expected) { panic("expected `{expected}`, but got `{line}`") }
+    return
+  }
+}
+
+fn Client.ask(edit self, request: Str, expected: Str) {
+  @connection.send("{request}\n") catch e { panic("couldn't send: {e}") }
+  @receive(expected)
+}
+
+fn Client.travel(edit self, move: Str, expected: Str) {
+  @ask(move, "ok traveling")
+  @receive(expected)
+}
+
+// A run that overflowed its stack. It has as many steps and arguments as a trace can.
+fn runaway_recursion() -> Text {
+  List.filled_by(max_steps, n => "call f a.c:1 n={n}\n").join("")
+}
+
+fn browse_deepest_stack(edit client: Client) {
+  trace = runaway_recursion()
+  client.ask("upload\n{trace}return\nend", "error limit line 1000001: ")
+  client.ask("upload\n{trace}end", "ok 1000000 steps")
+  client.travel("next", "stopped end")
+  client.ask("stack 999950", "ok 50 of 1000000 frames")
+  client.ask("print n 999992", "ok 7")
+  client.ask("changed n 999992", "ok step 8 from unset to 7")
+  client.ask("break call f if n == 3", "ok breakpoint 1")
+  client.travel("continue back", "stopped breakpoint 1")
+  client.ask("print n", "ok 3")
+}
+
+// With all these breakpoints, crossing the deepest stack would take many minutes.
+fn interrupt_slowest_travel(edit client: Client, edit other: Client) {
+  condition = List.filled(64, "n < -1").join(" or ")
+  for _ in 0..255 { client.ask("break call f if {condition}", "ok breakpoint") }
+
+  client.ask("continue", "ok traveling")
+  started = Clock.monotonic()
+  other.ask("where", "ok")
+  client.ask("stack", "error traveling")
+  client.ask("interrupt", "ok")
+  client.receive("stopped interrupted")
+  if Clock.monotonic() - started > 5s { panic("the travel held up requests") }
+
+  client.ask("print n", "ok ")
+}
+
+// This trace has as many steps as a trace can, and nearly as many bytes.
+fn browse_most_variables(edit client: Client) {
+  padding = "x".repeat(44)
+  sets = List.filled_by(max_steps - 1, n => "set variable{n} \"{padding}\"\n").join("")
+  client.ask("upload\ncall main a.c:1\n{sets}end", "ok 1000000 steps")
+  client.travel("finish", "stopped end")
+  client.ask("locals 0 999900", "ok 99 of 999999 variables")
+  client.ask("globals", "ok 0 of 0 variables")
+  client.ask("changed variable0", "ok step 2 from unset")
+}
+
+fn survive_short_memory(edit client: Client) {
+  client.ask("upload\ncall main a.c:1 n=5\nend", "ok 1 steps")
+  client.ask("goto 1", "ok")
+  client.ask("upload\n{runaway_recursion()}end", "error full ")
+  client.ask("print n", "ok 5")
+  client.ask("upload\ncall main a.c:1\nreturn\nend", "ok 2 steps")
+}
+
+fn main() {
+  port = settings.port("PORT") else panic("PORT isn't set")
+  with_server(port, "3G", () => {
+    var client = Client.new(port), other = Client.new(port)
+    browse_most_variables(edit other)
+    browse_deepest_stack(edit client)
+    interrupt_slowest_travel(edit client, edit other)
+  })
+
+  with_server(port, "300M", () => {
+    var client = Client.new(port)
+    survive_short_memory(edit client)
+  })
+}
