@@ -2,6 +2,8 @@
 //
 // A frame is identified by the step of the call that opened it, which tells recursive calls apart.
 // So a frame's caller is whichever frame was running one step before that.
+part replay
+
 import ./event { Call, Event }
 import ./refusal { refuse }
 import ./syntax { Name }
@@ -20,6 +22,10 @@ pub type Trace {
   pub readonly places: List<Place> = [Place { frame: outside, depth: 0, line: 0 }],  // by step
   writes: Map<Variable, List<Int>> = Map(),  // the steps that write each variable, in order
 }
+  claim @places.size == @events.size + 1
+  claim @places[0].frame == outside and @places[0].depth == 0
+  claim every step in 0..@places.size { outside <= @places[step].frame <= step }
+  claim every step in 1..@places.size { follows(@places, step, @events[step - 1]) }
 
 pub fn Trace.new() -> Trace { Trace {} }
 
@@ -71,12 +77,34 @@ pub fn Trace.call_of(self, frame: Int) -> read Call {
 // Returns the frames that are open at `step`, innermost first. Each is given as the latest step at
 // which it was running, whose place has both the frame and its line.
 pub fn Trace.stack(self, step: Int) -> List<Int> {
+  require 0 <= step <= @last_step()
+
+  // **The stack** has the calls and lines that replaying the trace from its start would give.
+  spec replayed = replayed_stack(@events, step)
+  claim result.size == replayed.size == @places[step].depth
+  claim every level, at in result {
+    0 < at <= step
+      and @places[at].frame == replayed[level].call
+      and @places[at].line == replayed[level].line
+  }
+
   var steps = List<Int>(), at = step
+  proof stack_matches_replay(self, step)
   while @places[at].frame != outside {
+    invariant 0 <= at <= step and steps.size <= replayed.size
+    invariant replayed[steps.size..] == replayed_stack(@events, at)
+    invariant every level, seen in steps {
+      0 < seen <= step
+        and @places[seen].frame == replayed[level].call
+        and @places[seen].line == replayed[level].line
+    }
+
+    proof stack_matches_replay(self, at)
     steps.push(at)
     at = @places[at].frame - 1
   }
 
+  proof stack_matches_replay(self, at)
   steps
 }
 

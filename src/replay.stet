@@ -1,0 +1,59 @@
+// What a trace means: the plain replay of its events from the start, which never runs. The claims
+// in trace.stet say that its indexes give the same answers.
+part of trace
+
+// ## The stack
+
+pub spec data OpenCall { call: Int, line: Int }
+
+// The calls that are open at a step, innermost first.
+pub spec fn replayed_stack(events: [Event], step: Int) -> [OpenCall] {
+  if not 0 < step <= events.size { return [] }
+  before = replayed_stack(events, step - 1)
+  match events[step - 1] {
+    :call(call) => [OpenCall { call: step, line: call.location.line }] + before
+    _ if before.is_empty() => before
+    :line(line) => [OpenCall { call: before[0].call, line }] + before[1..]
+    :set(_, _) => before
+    :returned(_) => before[1..]
+  }
+}
+
+// How the place at a step follows from its event and the earlier places.
+spec fn follows(places: [Place], step: Int, event: Event) -> Bool {
+  if not 0 < step < places.size { return false }
+  (before, now) = (places[step - 1], places[step])
+  match event {
+    :call(call) =>
+      now.frame == step and now.depth == before.depth + 1 and now.line == call.location.line
+    :line(line) => before.frame != outside
+      and now.frame == before.frame
+      and now.depth == before.depth
+      and now.line == line
+    :set(_, _) => now == before
+    :returned(_) => outside < before.frame < step and now == places[before.frame - 1]
+  }
+}
+
+// The stack at a step is its own frame, on top of the stack from just before that frame's call.
+proof fn stack_matches_replay(trace: Trace, step: Int) {
+  require 0 <= step <= trace.events.size
+  decreases step
+
+  spec place = trace.places[step]
+  spec stack = replayed_stack(trace.events, step)
+  claim place.depth == stack.size
+  claim if place.frame == outside {
+    stack.is_empty()
+  } else {
+    stack
+      == [OpenCall { call: place.frame, line: place.line }]
+        + replayed_stack(trace.events, place.frame - 1)
+  }
+
+  if step > 0 {
+    stack_matches_replay(trace, step - 1)
+    before = trace.places[step - 1].frame
+    if before != outside { stack_matches_replay(trace, before - 1) }
+  }
+}
