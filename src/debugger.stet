@@ -3,8 +3,9 @@
 import ./breakpoint { Breakpoint }
 import ./refusal { refuse }
 import ./syntax { Name }
-import ./trace { Trace, Variable }
+import ./trace { Trace }
 import ./travel { Direction, Stop, Stride, Travel }
+import ./writes { Variable }
 
 pub const max_breakpoints = 256
 pub const max_watches = 256

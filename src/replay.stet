@@ -57,3 +57,35 @@ proof fn stack_matches_replay(trace: Trace, step: Int) {
     if before != outside { stack_matches_replay(trace, before - 1) }
   }
 }
+
+// ## Values
+
+// What an event writes to a variable, where `frame` is the one that's running after it.
+pub spec fn written(event: Event, frame: Int, variable: Variable) -> Value? {
+  match event {
+    :call(call) if variable.frame == frame => {
+      (try call.arguments.first_where(each => each.name == variable.name)).value
+    }
+    :set(name, value)
+      if name.text == variable.name
+        and variable.frame == (if name.is_global { outside } else { frame }) => value
+    else => none
+  }
+}
+
+pub spec fn replayed_value(trace: Trace, variable: Variable, step: Int) -> Value? {
+  if not 0 < step <= trace.events.size { return none }
+  written(trace.events[step - 1], trace.places[step].frame, variable)
+    else replayed_value(trace, variable, step - 1)
+}
+
+// A variable keeps its value over steps that aren't among its writes.
+proof fn value_is_kept(trace: Trace, variable: Variable, from: Int, to: Int) {
+  require 0 <= from <= to <= trace.events.size
+  require every step in from + 1..to + 1 { not trace.writes.has(variable, step) }
+  decreases to
+
+  claim replayed_value(trace, variable, to) == replayed_value(trace, variable, from)
+
+  if from < to { value_is_kept(trace, variable, from, to - 1) }
+}

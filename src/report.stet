@@ -2,8 +2,9 @@
 import ./debugger { Debugger }
 import ./refusal { refuse }
 import ./request { Query }
-import ./trace { Trace, Variable, outside }
+import ./trace { Trace, outside }
 import ./travel { Stop }
+import ./writes { Variable }
 
 const page_size = 100
 

@@ -8,6 +8,7 @@ import ./event { Call, Event }
 import ./refusal { refuse }
 import ./syntax { Name }
 import ./value { Value }
+import ./writes { Variable, Writes }
 
 // The frame that's "running" while no call is open. The global variables belong to it.
 pub const outside = 0
@@ -15,17 +16,24 @@ pub const outside = 0
 // Where the program is at one step.
 pub data Place { frame: Int, depth: Int, line: Int }
 
-pub data Variable { frame: Int, name: Text }
-
 pub type Trace {
   pub readonly events: List<Event> = [],
   pub readonly places: List<Place> = [Place { frame: outside, depth: 0, line: 0 }],  // by step
-  writes: Map<Variable, List<Int>> = Map(),  // the steps that write each variable, in order
+  writes: Writes = Writes.new(),
 }
   claim @places.size == @events.size + 1
   claim @places[0].frame == outside and @places[0].depth == 0
   claim every step in 0..@places.size { outside <= @places[step].frame <= step }
   claim every step in 1..@places.size { follows(@places, step, @events[step - 1]) }
+
+  // `writes` has exactly the steps that write each variable.
+  claim every variable: Variable {
+    every step: Int {
+      @writes.has(variable, step)
+        == (0 < step < @places.size
+          and written(@events[step - 1], @places[step].frame, variable) is not none)
+    }
+  }
 
 pub fn Trace.new() -> Trace { Trace {} }
 
@@ -43,7 +51,7 @@ pub fn Trace.append(edit self, take event: Event) {
     :returned(_) => @places[before.frame - 1]
   }
 
-  for variable in written_by(event, place.frame) { @writes.get_or_insert(variable, []).push(step) }
+  @writes.record(written_by(event, place.frame), step)
   @places.push(place)
   @events.push(event)
 }
@@ -58,6 +66,10 @@ fn needs_open_call(event: Event) -> Bool {
 
 // The variables that an event writes, where `frame` is the one that's running after it.
 fn written_by(event: Event, frame: Int) -> List<Variable> {
+  claim every variable: Variable {
+    result.has(variable) == (written(event, frame, variable) is not none)
+  }
+
   match event {
     :call(call) => call.arguments.map(argument => Variable { frame, name: argument.name })
     :set(name, _) => [
@@ -113,13 +125,15 @@ pub fn Trace.stack(self, step: Int) -> List<Int> {
 // Returns none if the variable hasn't been written by `step`.
 pub fn Trace.value_at(self, variable: Variable, step: Int) -> read Value? {
   from self
+  require 0 <= step <= @last_step()
 
-  writes = try @writes.get(variable)
-  count = writes.partition_point(write => write <= step)
-  if count == 0 { return none }
+  // **A value** is the one that replaying the trace from its start would give.
+  claim result == replayed_value(self, variable, step)
 
-  match @events[writes[count - 1] - 1] {
-    :set(_, written) => written
+  latest = @writes.latest(variable, step)
+  proof value_is_kept(self, variable, latest else 0, step)
+  match @events[(try latest) - 1] {
+    :set(_, value) => value
     :call(call) => (try call.arguments.first_where(each => each.name == variable.name)).value
     :line(_) | :returned(_) => panic("only a call or a set writes a variable")
   }
@@ -135,12 +149,7 @@ pub fn Trace.resolve(self, name: Name, frame: Int, step: Int) -> Variable {
 
 // Returns the variables that a frame has at `step`, oldest first.
 pub fn Trace.variables(self, frame: Int, step: Int) -> List<Variable> {
-  var found = List<Variable>()
-  for variable, writes in @writes {
-    if variable.frame == frame and writes[0] <= step { found.push(variable) }
-  }
-
-  found
+  @writes.variables(frame, step)
 }
 
 // A variable's first write changes it. Writing the value that it already has doesn't.
@@ -150,9 +159,10 @@ pub fn Trace.changes_at(self, variable: Variable, step: Int) -> Bool {
 
 // Returns the latest step before `step` that changed the variable.
 pub fn Trace.last_change(self, variable: Variable, step: Int) -> Int? {
-  writes = try @writes.get(variable)
-  for index in reverse 0..writes.partition_point(write => write < step) {
-    if @changes_at(variable, writes[index]) { return writes[index] }
+  var limit = step
+  while @writes.latest(variable, limit - 1) is some(write) {
+    if @changes_at(variable, write) { return write }
+    limit = write
   }
 
   none

@@ -1,0 +1,73 @@
+// An index of the steps at which each variable is written.
+
+pub data Variable { frame: Int, name: Text }
+
+pub type Writes { steps: Map<Variable, List<Int>> = Map() }
+  claim every _, steps in @steps { steps.size > 0 and steps.is_sorted() }
+
+pub fn Writes.new() -> Writes { Writes {} }
+
+pub spec fn Writes.has(self, variable: Variable, step: Int) -> Bool {
+  @steps.get(variable) is some(steps) and steps.has(step)
+}
+
+pub fn Writes.record(edit self, variables: [Variable], step: Int) {
+  proved require every each: Variable {
+    every at: Int {
+      if @has(each, at) { at < step }
+    }
+  }
+
+  claim every each: Variable {
+    every at: Int {
+      @has(each, at) == ((old self).has(each, at) or (variables.has(each) and at == step))
+    }
+  }
+
+  for index, variable in variables {
+    invariant every each: Variable {
+      every at: Int {
+        @has(each, at)
+          == ((old self).has(each, at) or (variables[..index].has(each) and at == step))
+      }
+    }
+
+    @record_one(variable, step)
+  }
+}
+
+fn Writes.record_one(edit self, variable: Variable, step: Int) {
+  proved require every other: Int {
+    if @has(variable, other) { other <= step }
+  }
+
+  claim every each: Variable {
+    every at: Int {
+      @has(each, at) == ((old self).has(each, at) or (each == variable and at == step))
+    }
+  }
+
+  @steps.get_or_insert(variable, []).push(step)
+}
+
+// Returns the variable's latest write at or before `step`.
+pub fn Writes.latest(self, variable: Variable, step: Int) -> Int? {
+  claim if result is some(write) { write <= step and @has(variable, write) }
+  claim every other: Int {
+    if other <= step and @has(variable, other) { result is some(write) and other <= write }
+  }
+
+  steps = try @steps.get(variable)
+  count = steps.partition_point(write => write <= step)
+  if count == 0 { none } else { steps[count - 1] }
+}
+
+// Returns a frame's variables that have been written by `step`, oldest first.
+pub fn Writes.variables(self, frame: Int, step: Int) -> List<Variable> {
+  var found = List<Variable>()
+  for variable, steps in @steps {
+    if variable.frame == frame and steps[0] <= step { found.push(variable) }
+  }
+
+  found
+}
