@@ -149,18 +149,44 @@ pub fn Trace.resolve(self, name: Name, frame: Int, step: Int) -> Variable {
 
 // Returns the variables that a frame has at `step`, oldest first.
 pub fn Trace.variables(self, frame: Int, step: Int) -> List<Variable> {
+  require 0 <= step <= @last_step()
+
+  claim every variable: Variable {
+    result.has(variable)
+      == (variable.frame == frame and replayed_value(self, variable, step) is not none)
+  }
+
+  prove every variable: Variable {
+    @writes.is_written_by(variable, step) == (replayed_value(self, variable, step) is not none)
+  } by {
+    set_once_written(self, variable, step)
+  }
+
   @writes.variables(frame, step)
 }
 
 // A variable's first write changes it. Writing the value that it already has doesn't.
 pub fn Trace.changes_at(self, variable: Variable, step: Int) -> Bool {
+  require 0 <= step <= @last_step()
+
+  claim result == is_change(self, variable, step)
+
   step > 0 and @value_at(variable, step) != @value_at(variable, step - 1)
 }
 
 // Returns the latest step before `step` that changed the variable.
 pub fn Trace.last_change(self, variable: Variable, step: Int) -> Int? {
+  require 0 <= step <= @last_step()
+
+  // **The last change** did change the variable, and no step between it and this one has.
+  claim if result is some(change) { 0 < change < step and is_change(self, variable, change) }
+  claim every later in (result else 0) + 1..step { not is_change(self, variable, later) }
+
   var limit = step
   while @writes.latest(variable, limit - 1) is some(write) {
+    invariant 0 <= limit <= step
+    invariant every later in limit..step { not is_change(self, variable, later) }
+
     if @changes_at(variable, write) { return write }
     limit = write
   }

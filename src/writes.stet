@@ -11,6 +11,10 @@ pub spec fn Writes.has(self, variable: Variable, step: Int) -> Bool {
   @steps.get(variable) is some(steps) and steps.has(step)
 }
 
+pub spec fn Writes.is_written_by(self, variable: Variable, step: Int) -> Bool {
+  @steps.get(variable) is some(steps) and any write in steps { write <= step }
+}
+
 pub fn Writes.record(edit self, variables: [Variable], step: Int) {
   proved require every each: Variable {
     every at: Int {
@@ -64,6 +68,10 @@ pub fn Writes.latest(self, variable: Variable, step: Int) -> Int? {
 
 // Returns a frame's variables that have been written by `step`, oldest first.
 pub fn Writes.variables(self, frame: Int, step: Int) -> List<Variable> {
+  claim every each: Variable {
+    result.has(each) == (each.frame == frame and @is_written_by(each, step))
+  }
+
   var found = List<Variable>()
   for variable, steps in @steps {
     if variable.frame == frame and steps[0] <= step { found.push(variable) }
