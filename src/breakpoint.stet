@@ -2,7 +2,7 @@
 import ./condition { Condition }
 import ./refusal { refuse }
 import ./syntax { Location, Name, parse_location, parse_name }
-import ./trace { Trace }
+import ./trace { Trace, is_change, named }
 
 pub type Site = line(Location) | call(function: Text) | change(Name)
 
@@ -45,7 +45,32 @@ pub Breakpoint is Shown {
 // Roughly how much work it takes to test at one step.
 pub fn Breakpoint.work(self) -> Int { 1 + (@condition?.comparison_count() else 0) }
 
+// What a breakpoint means, in terms of a replay of the trace.
+pub spec fn Breakpoint.should_stop(self, trace: Trace, step: Int) -> Bool {
+  @site.is_reached(trace, step)
+    and if @condition is some(required) { required.is_true(trace, step) } else { true }
+}
+
+spec fn Site.is_reached(self, trace: Trace, step: Int) -> Bool {
+  if not 0 < step <= trace.events.size { return false }
+  (event, place) = (trace.events[step - 1], trace.places[step])
+  match self {
+    :line(location) => {
+      event is :line(_) | :call(_)
+        and place.line == location.line
+        and trace.events.get(place.frame - 1) is some(:call(call))
+        and call.location.file == location.file
+    }
+    :call(function) => event is :call(call) and call.function == function
+    :change(name) => is_change(trace, named(trace, name, place.frame, step), step)
+  }
+}
+
 pub fn Breakpoint.is_hit(self, trace: Trace, step: Int) -> Bool {
+  require 0 <= step <= trace.last_step()
+
+  claim result == @should_stop(trace, step)
+
   @site.is_at(trace, step) and (@condition?.holds(trace, step) else true)
 }
 

@@ -1,7 +1,7 @@
 // A breakpoint's condition, such as `n <= 1 and name == "root" or done == true`.
 import ./refusal { refuse }
 import ./syntax { Name, parse_name }
-import ./trace { Trace }
+import ./trace { Trace, named, replayed_value }
 import ./value { Order, Value }
 
 const max_comparisons = 64
@@ -91,11 +91,19 @@ pub fn Condition.comparison_count(self) -> Int { @alternatives.sum(group => grou
 
 // Names are looked up in the frame that's running at `step`.
 pub fn Condition.holds(self, trace: Trace, step: Int) -> Bool {
+  require 0 <= step <= trace.last_step()
+
+  claim result == @is_true(trace, step)
+
   @alternatives.any(group => group.all(comparison => comparison.holds(trace, step)))
 }
 
 // No comparison holds for a variable that isn't set, not even `!=`.
 fn Comparison.holds(self, trace: Trace, step: Int) -> Bool {
+  require 0 <= step <= trace.last_step()
+
+  claim result == @is_true(trace, step)
+
   left = @left.value_at(trace, step) else return false
   right = @right.value_at(trace, step) else return false
   accepts(@operator, value.compare(left, right))
@@ -104,6 +112,28 @@ fn Comparison.holds(self, trace: Trace, step: Int) -> Bool {
 fn Operand.value_at(self, trace: Trace, step: Int) -> read Value? {
   match self {
     :variable(name) => trace.value_at(trace.resolve(name, trace.places[step].frame, step), step)
+    :constant(constant) => constant
+  }
+}
+
+// ## What a condition means, in terms of a replay of the trace
+
+pub spec fn Condition.is_true(self, trace: Trace, step: Int) -> Bool {
+  any group in @alternatives {
+    every comparison in group { comparison.is_true(trace, step) }
+  }
+}
+
+spec fn Comparison.is_true(self, trace: Trace, step: Int) -> Bool {
+  @left.replayed(trace, step) is some(left)
+    and @right.replayed(trace, step) is some(right)
+    and accepts(@operator, value.compare(left, right))
+}
+
+spec fn Operand.replayed(self, trace: Trace, step: Int) -> Value? {
+  match self {
+    :variable(name) =>
+      replayed_value(trace, named(trace, name, (try trace.places.get(step)).frame, step), step)
     :constant(constant) => constant
   }
 }

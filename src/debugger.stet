@@ -20,6 +20,28 @@ pub type Debugger {
   last_id: Int = 0,
   pub readonly watches: List<Name> = [],
 }
+  claim 0 <= @step <= @trace.events.size
+
+  // A travel that's under way hasn't met a reason to stop, in this slice or any earlier one.
+  claim if @travel is some(travel) {
+    0 <= travel.from <= @trace.events.size
+      and travel.frame == @trace.places[travel.from].frame
+      and (if travel.direction is :forward { travel.from <= @step } else { @step <= travel.from })
+      and is_clear(@trace, @breakpoints, travel, @step + travel.direction.delta)
+  }
+
+// Whether nothing should have stopped a travel before it got to `to`.
+spec fn is_clear(trace: Trace, breakpoints: [Numbered], travel: Travel, to: Int) -> Bool {
+  every step in 0..trace.places.size {
+    if travel.passes(step, to) {
+      not travel.has_arrived(trace.places[step].frame) and not has_hit(trace, breakpoints, step)
+    }
+  }
+}
+
+spec fn has_hit(trace: Trace, breakpoints: [Numbered], step: Int) -> Bool {
+  any each in breakpoints { each.breakpoint.should_stop(trace, step) }
+}
 
 pub fn Debugger.new() -> Debugger { Debugger {} }
 
@@ -29,11 +51,15 @@ pub fn Debugger.is_traveling(self) -> Bool { @travel is not none }
 
 // Breakpoints and watches are kept, since the new trace is likely another run of the same program.
 pub fn Debugger.load(edit self, take trace: Trace) {
+  require not @is_traveling()
+
   @step = 0
   @trace = trace
 }
 
 pub fn Debugger.go_to(edit self, step: Int) {
+  require not @is_traveling()
+
   if not 0 <= step <= @trace.last_step() {
     refuse(:missing, "the last step is {@trace.last_step()}")
   }
@@ -69,6 +95,8 @@ pub fn Debugger.unwatch(edit self, name: Name) {
 
 // Returns its id.
 pub fn Debugger.add_breakpoint(edit self, take breakpoint: Breakpoint) -> Int {
+  require not @is_traveling()
+
   if @breakpoints.size >= max_breakpoints {
     refuse(:limit, "a session can have {max_breakpoints} breakpoints")
   }
@@ -79,12 +107,26 @@ pub fn Debugger.add_breakpoint(edit self, take breakpoint: Breakpoint) -> Int {
 }
 
 pub fn Debugger.delete_breakpoint(edit self, id: Int) {
+  require not @is_traveling()
+
   index = @breakpoints.find_where(each => each.id == id)
     else refuse(:missing, "there's no breakpoint {id}")
   _ = @breakpoints.remove(index)
 }
 
+spec fn Debugger.are_hits(self, ids: [Int], step: Int) -> Bool {
+  every id: Int {
+    ids.has(id)
+      == any each in @breakpoints { each.id == id and each.breakpoint.should_stop(@trace, step) }
+  }
+}
+
 fn Debugger.hits_at(self, step: Int) -> List<Int> {
+  require 0 <= step <= @trace.last_step()
+
+  claim @are_hits(result, step)
+  claim result.is_empty() == not has_hit(@trace, @breakpoints, step)
+
   @breakpoints.filter_map(each => if each.breakpoint.is_hit(@trace, step) { each.id } else { none })
 }
 
@@ -95,27 +137,81 @@ pub fn Debugger.depart(edit self, stride: Stride, direction: Direction) {
 }
 
 // Travels at most `max_steps`, and returns why it stopped, or none if it's still traveling.
-pub fn Debugger.advance(edit self, max_steps: Int) -> Stop? {
-  for _ in 0..max_steps {
-    if @take_step() is some(stop) {
-      @travel = none
-      return stop
-    }
+pub fn Debugger.advance(edit self, max_steps: Size) -> Stop? {
+  require @is_traveling()
+
+  claim identical(self, Debugger {
+    ..old self,
+    step: @step,
+    travel: if result is none { old @travel } else { none },
+  })
+
+  // **Stopping.** A travel stops at the nearest step that has a reason, and gives that reason.
+  claim old @travel is some(travel) and match result {
+    some(stop) => @is_right_stop(travel, stop)
+    none => @step == old @step + max_steps * travel.direction.delta
+  }
+
+  for taken in 0..max_steps {
+    invariant identical(self, Debugger { ..old self, step: @step })
+    invariant @travel is some(travel) and @step == old @step + taken * travel.direction.delta
+
+    if @take_step() is some(stop) { return stop }
   }
 
   none
 }
 
 fn Debugger.take_step(edit self) -> Stop? {
-  travel = @travel else panic("only a travel takes steps")
+  require @is_traveling()
+
+  claim identical(self, Debugger {
+    ..old self,
+    step: @step,
+    travel: if result is none { old @travel } else { none },
+  })
+
+  claim old @travel is some(travel) and match result {
+    some(stop) => @is_right_stop(travel, stop)
+    none => @step == old @step + travel.direction.delta
+  }
+
+  travel = @travel.take() else panic("only a travel takes steps")
   next = @step + travel.direction.delta
   if next < 0 { return :start }
   if next > @trace.last_step() { return :end }
 
-  @step = next
   hits = @hits_at(next)
+  @step = next
   if not hits.is_empty() { return :breakpoints(hits) }
-  if travel.has_arrived(@trace.places[next].frame) { :arrived } else { none }
+  if travel.has_arrived(@trace.places[next].frame) { return :arrived }
+
+  @travel = travel
+  none
+}
+
+spec fn Debugger.is_right_stop(self, travel: Travel, stop: Stop) -> Bool {
+  is_ahead = if travel.direction is :forward { travel.from < @step } else { @step < travel.from }
+  match stop {
+    :breakpoints(ids) => {
+      is_ahead
+        and is_clear(@trace, @breakpoints, travel, @step)
+        and has_hit(@trace, @breakpoints, @step)
+        and @are_hits(ids, @step)
+    }
+    :arrived => {
+      is_ahead
+        and is_clear(@trace, @breakpoints, travel, @step)
+        and not has_hit(@trace, @breakpoints, @step)
+        and travel.has_arrived(@trace.places[@step].frame)
+    }
+    :start =>
+      travel.direction is :backward and @step == 0 and is_clear(@trace, @breakpoints, travel, -1)
+    :end => travel.direction is :forward
+      and @step == @trace.events.size
+      and is_clear(@trace, @breakpoints, travel, @step + 1)
+    :interrupted => false
+  }
 }
 
 pub fn Debugger.interrupt(edit self) {

@@ -79,6 +79,13 @@ pub spec fn replayed_value(trace: Trace, variable: Variable, step: Int) -> Value
     else replayed_value(trace, variable, step - 1)
 }
 
+// The variable that a name means in a frame.
+pub spec fn named(trace: Trace, name: Name, frame: Int, step: Int) -> Variable {
+  local = Variable { frame, name: name.text }
+  is_local = not name.is_global and replayed_value(trace, local, step) is not none
+  if is_local { local } else { Variable { frame: outside, name: name.text } }
+}
+
 // A variable keeps its value over steps that aren't among its writes.
 proof fn value_is_kept(trace: Trace, variable: Variable, from: Int, to: Int) {
   require 0 <= from <= to <= trace.events.size

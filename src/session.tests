@@ -237,6 +237,6 @@ test "any words get a reply, and a refusal changes nothing" (run: Run, lines: Li
     before = copy debugger
     line = picks.map(pick => words[pick % words.size]).join(" ")
     if ask(edit debugger, line).starts_with("error ") { expect debugger == before }
-    _ = debugger.advance(if debugger.is_traveling() { 2 } else { 0 })
+    if debugger.is_traveling() { _ = debugger.advance(2) }
   }
 }

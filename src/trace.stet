@@ -142,6 +142,10 @@ pub fn Trace.value_at(self, variable: Variable, step: Int) -> read Value? {
 // Returns the variable that a name means in a frame at `step`. That's the frame's own if it has one
 // by then, and otherwise the global one.
 pub fn Trace.resolve(self, name: Name, frame: Int, step: Int) -> Variable {
+  require 0 <= step <= @last_step()
+
+  claim result == named(self, name, frame, step)
+
   local = Variable { frame, name: name.text }
   if not name.is_global and @value_at(local, step) is not none { return local }
   Variable { frame: outside, name: name.text }

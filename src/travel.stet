@@ -22,5 +22,10 @@ pub fn Travel.has_arrived(self, frame: Int) -> Bool {
   }
 }
 
+// Whether the travel goes through `step` on its way to `to`. Neither end counts.
+pub spec fn Travel.passes(self, step: Int, to: Int) -> Bool {
+  if @direction is :forward { @from < step < to } else { to < step < @from }
+}
+
 // Why a travel stopped. `start` and `end` mean that it ran out of trace.
 pub type Stop = breakpoints(ids: List<Int>) | arrived | start | end | interrupted
