@@ -3,7 +3,7 @@
 import ./breakpoint { Breakpoint }
 import ./refusal { refuse }
 import ./syntax { Name }
-import ./trace { Trace }
+import ./trace { Trace, frames_nest }
 import ./travel { Direction, Stop, Stride, Travel }
 import ./writes { Variable }
 
@@ -152,11 +152,23 @@ pub fn Debugger.advance(edit self, max_steps: Size) -> Stop? {
     none => @step == old @step + max_steps * travel.direction.delta
   }
 
+  // **Stepping over** a call, either way, ends in the very frame that it started from, and not in
+  // another call of the same function.
+  claim if old @travel is some(travel) and result == :arrived and is_over_call(@trace, travel) {
+    @trace.places[@step].frame == @trace.places[travel.from].frame
+  }
+
   for taken in 0..max_steps {
     invariant identical(self, Debugger { ..old self, step: @step })
     invariant @travel is some(travel) and @step == old @step + taken * travel.direction.delta
 
-    if @take_step() is some(stop) { return stop }
+    if @take_step() is some(stop) {
+      proof if old @travel is some(begun) and stop is :arrived and is_over_call(@trace, begun) {
+        lands_in_same_frame(self, begun)
+      }
+
+      return stop
+    }
   }
 
   none
@@ -211,6 +223,35 @@ spec fn Debugger.is_right_stop(self, travel: Travel, stop: Stop) -> Bool {
       and @step == @trace.events.size
       and is_clear(@trace, @breakpoints, travel, @step + 1)
     :interrupted => false
+  }
+}
+
+// Whether it's a `next` whose first step goes into a call, by its start or by its return.
+spec fn is_over_call(trace: Trace, travel: Travel) -> Bool {
+  travel.stride is :over and match travel.direction {
+    :forward => trace.events.get(travel.from) is some(:call(_))
+    :backward => trace.events.get(travel.from - 1) is some(:returned(_))
+  }
+}
+
+proof fn lands_in_same_frame(debugger: Debugger, travel: Travel) {
+  spec places = debugger.trace.places
+
+  require 0 <= travel.from < places.size and travel.frame == places[travel.from].frame
+  require is_over_call(debugger.trace, travel) and debugger.is_right_stop(travel, :arrived)
+
+  claim places[debugger.step].frame == travel.frame
+
+  if travel.direction is :backward {
+    // It can't have gone back past the frame's own call.
+    prove places[travel.frame].frame <= travel.frame < travel.from
+    frames_nest(debugger.trace, travel.from, debugger.step)
+  } else {
+    // The call that has just returned can't have been open when the travel began.
+    prove places[travel.from + 1].frame > travel.frame
+    if places[debugger.step - 1].frame <= travel.from {
+      frames_nest(debugger.trace, debugger.step - 1, travel.from)
+    }
   }
 }
 

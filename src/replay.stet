@@ -58,6 +58,24 @@ proof fn stack_matches_replay(trace: Trace, step: Int) {
   }
 }
 
+// From a frame's call until it returns, only it and the calls inside it run.
+pub proof fn frames_nest(trace: Trace, step: Int, earlier: Int) {
+  require 0 <= step <= trace.events.size
+  require trace.places[step].frame <= earlier <= step
+  decreases step
+
+  claim trace.places[earlier].frame >= trace.places[step].frame
+
+  if earlier < step {
+    inner = trace.places[step - 1].frame
+    if earlier >= inner {
+      frames_nest(trace, step - 1, earlier)
+    } else {
+      frames_nest(trace, inner - 1, earlier)
+    }
+  }
+}
+
 // ## Values
 
 // What an event writes to a variable, where `frame` is the one that's running after it.
