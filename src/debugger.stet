@@ -3,7 +3,7 @@
 import ./breakpoint { Breakpoint }
 import ./refusal { refuse }
 import ./syntax { Name }
-import ./trace { Trace, frames_nest }
+import ./trace { Trace, frames_nest, outside, replayed_stack, stack_matches_replay }
 import ./travel { Direction, Stop, Stride, Travel }
 import ./writes { Variable }
 
@@ -71,6 +71,13 @@ pub fn Debugger.go_to(edit self, step: Int) {
 
 // Level 0 is the innermost frame. It's there even when no call is open, for looking at globals.
 pub fn Debugger.frame(self, level: Int) -> Int {
+  spec calls = replayed_stack(@trace.events, @step)
+  claim succeeds == (level == 0 or 0 < level < calls.size)
+  claim if succeeds {
+    result == if calls.is_empty() { outside } else { calls[level].call }
+  }
+
+  proof stack_matches_replay(@trace, @step)
   if level == 0 { return @trace.places[@step].frame }
   caller = @trace.stack(@step).get(level) else refuse(:missing, "there's no frame {level}")
   @trace.places[caller].frame
@@ -156,6 +163,13 @@ pub fn Debugger.advance(edit self, max_steps: Size) -> Stop? {
   // another call of the same function.
   claim if old @travel is some(travel) and result == :arrived and is_over_call(@trace, travel) {
     @trace.places[@step].frame == @trace.places[travel.from].frame
+  }
+
+  // And it never goes past a step of that frame.
+  claim if old @travel is some(travel) and travel.stride is :over {
+    every step, place in @trace.places {
+      if travel.passes(step, @step) { place.frame != @trace.places[travel.from].frame }
+    }
   }
 
   for taken in 0..max_steps {

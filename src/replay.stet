@@ -36,7 +36,7 @@ spec fn follows(places: [Place], step: Int, event: Event) -> Bool {
 }
 
 // The stack at a step is its own frame, on top of the stack from just before that frame's call.
-proof fn stack_matches_replay(trace: Trace, step: Int) {
+pub proof fn stack_matches_replay(trace: Trace, step: Int) {
   require 0 <= step <= trace.events.size
   decreases step
 

@@ -1,6 +1,6 @@
 // Carries out requests. Nothing here waits, so its tests need no network.
 import ./debugger { Debugger }
-import ./refusal { refuse }
+import ./refusal { Refusal, refuse }
 import ./report
 import ./request { Request }
 import ./upload { Upload }
@@ -13,6 +13,32 @@ pub const steps_per_slice = 4096
 pub type Action = reply(Text) | read_upload | close
 
 pub fn respond(edit debugger: Debugger, request: Request) -> Action {
+  // **Traveling.** Every request but an interruption is refused, and that ends the travel in place.
+  spec was_traveling = old debugger.is_traveling()
+  claim (was_traveling and request is not :interrupt) == fails Refusal { code: :traveling, .. }
+  claim if was_traveling and request is :interrupt {
+    succeeds and not debugger.is_traveling() and debugger.step == old debugger.step
+  }
+
+  // A refused request changes nothing, and nor does looking.
+  claim if fails or request is :query(_) { identical(debugger, old debugger) }
+
+  // No request changes the trace, and only `goto` changes the step by itself.
+  claim identical(debugger.trace, old debugger.trace)
+  claim if succeeds and request is :go_to(step) {
+    debugger.step == step
+  } else {
+    debugger.step == old debugger.step
+  }
+
+  // A move sets out from the current step, in the way that was asked.
+  claim if not was_traveling and request is :move(stride, direction) {
+    debugger.travel is some(travel)
+      and travel.stride == stride
+      and travel.direction == direction
+      and travel.from == debugger.step
+  }
+
   if debugger.is_traveling() and request is not :interrupt {
     refuse(:traveling, "only interrupt is accepted until the travel stops")
   }
@@ -51,6 +77,8 @@ pub fn respond(edit debugger: Debugger, request: Request) -> Action {
 
 // Returns the reply.
 pub fn finish_upload(edit debugger: Debugger, take upload: Upload) -> Text {
+  claim if (old upload).is_refused() { identical(debugger, old debugger) }
+
   trace = upload.finish() catch refusal { return refusal.line() }
   debugger.load(trace)
   "ok {debugger.trace.last_step()} steps\n"

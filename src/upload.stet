@@ -18,8 +18,10 @@ pub type Upload {
 
 pub fn Upload.new(limits: Limits = Limits {}) -> Upload { Upload { limits } }
 
+pub fn Upload.is_refused(self) -> Bool { @refusal is not none }
+
 pub fn Upload.add_line(edit self, line: [u8]) {
-  if @refusal is none {
+  if not @is_refused() {
     @append(line) catch refusal { @abandon(refusal) }
   }
 }
@@ -42,7 +44,7 @@ fn Upload.append(edit self, line: [u8]) {
 
 // Refuses the upload because of its next line, unless it's refused already.
 pub fn Upload.abandon(edit self, refusal: Refusal) {
-  if @refusal is not none { return }
+  if @is_refused() { return }
   @refusal = Refusal { ..refusal, message: "line {@trace.last_step() + 1}: {refusal.message}" }
   @trace = Trace.new()
 }
