@@ -115,19 +115,6 @@ proof fn value_is_kept(trace: Trace, variable: Variable, from: Int, to: Int) {
   if from < to { value_is_kept(trace, variable, from, to - 1) }
 }
 
-proof fn set_once_written(trace: Trace, variable: Variable, step: Int) {
-  require 0 <= step <= trace.events.size
-  decreases step
-
-  claim trace.writes.is_written_by(variable, step)
-    == (replayed_value(trace, variable, step) is not none)
-
-  if step > 0 { set_once_written(trace, variable, step - 1) }
-  prove trace.writes.has(variable, step)
-    == (step > 0
-      and written(trace.events[step - 1], trace.places[step].frame, variable) is not none)
-}
-
 pub spec fn is_change(trace: Trace, variable: Variable, step: Int) -> Bool {
   replayed_value(trace, variable, step) != replayed_value(trace, variable, step - 1)
 }

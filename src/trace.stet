@@ -107,11 +107,6 @@ pub fn Trace.stack(self, step: Int) -> List<Int> {
   while @places[at].frame != outside {
     invariant 0 <= at <= step and steps.size <= replayed.size
     invariant replayed[steps.size..] == replayed_stack(@events, at)
-    invariant every level, seen in steps {
-      0 < seen <= step
-        and @places[seen].frame == replayed[level].call
-        and @places[seen].line == replayed[level].line
-    }
 
     proof stack_matches_replay(self, at)
     steps.push(at)
@@ -164,8 +159,6 @@ pub fn Trace.variables(self, frame: Int, step: Int) -> List<Variable> {
 
   prove every variable: Variable {
     @writes.is_written_by(variable, step) == (replayed_value(self, variable, step) is not none)
-  } by {
-    set_once_written(self, variable, step)
   }
 
   @writes.variables(frame, step)

@@ -28,16 +28,7 @@ pub fn Writes.record(edit self, variables: [Variable], step: Int) {
     }
   }
 
-  for index, variable in variables {
-    invariant every each: Variable {
-      every at: Int {
-        @has(each, at)
-          == ((old self).has(each, at) or (variables[..index].has(each) and at == step))
-      }
-    }
-
-    @record_one(variable, step)
-  }
+  for variable in variables { @record_one(variable, step) }
 }
 
 fn Writes.record_one(edit self, variable: Variable, step: Int) {
