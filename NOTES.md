@@ -13,3 +13,17 @@
 4. While the server is traveling, only an interruption has any effect, and an interruption does stop it.
 5. The step that I'm told last changed a variable did change it, and no step since has. A variable of the same name in another call is never mistaken for it.
 6. A request that's refused, even an upload that goes wrong halfway, leaves my session as it was. Nobody else's session affects what I see.
+
+## Other rules
+- A connection may be silent for 8 hours once it has a trace, and otherwise for a minute. It also has a minute of silence in the middle of a line or an upload.
+- A line that isn't a request closes the connection if it has no trace yet, since the client may be speaking another protocol. With a trace, it's only refused.
+- Before any upload, a session has an empty trace, and can already set breakpoints and watches.
+- A bad upload is read to its `end`, and gets one error that names its first bad line. A blank line is bad, so that steps and lines have the same numbers.
+- An `upload` that's sent while traveling is refused at once, and each line after it is refused as a request.
+- A travel goes a few thousand steps, or fewer with breakpoints, between the requests that it reads. So a request that's sent right behind a short move is carried out after the stop. An `interrupt` that comes too late gets `error not_traveling`.
+- Closing the sending side during a travel ends the session, without a stop.
+- Files and functions match only if they're spelled as in the trace, quotes included. A breakpoint or a watch that names something the trace never mentions is accepted.
+- A variable's first write, including an argument, is a change. So is a write of the same number in another spelling, such as 1.0 after 1, though the two are `==` in a condition.
+- A condition sees the values just after the step's event, in the frame that's running then.
+- A name can't begin with a digit, `.` or `[`, or be `true`, `false` or `null`. Any character outside ASCII counts as a letter.
+- Breakpoint ids aren't used again within a session.

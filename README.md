@@ -1,3 +1,111 @@
 # Recorded Run Debugger
 
-A TCP server that steps forward and backward through a recorded program trace. SPEC.md describes it.
+A TCP server that steps forward and backward through a recorded program trace. You upload the trace of a failed run, set conditional breakpoints, watch variables, browse the stack at each stop, and ask which earlier step last changed a variable.
+
+    stet build
+    tmp/main --listen 127.0.0.1:7000
+
+Then talk to it in lines of text, with any TCP client. Here `>` marks what you send:
+
+    > upload
+    > call main app.py:1
+    > set ::budget 3
+    > line 2
+    > call spend app.py:10 n=2
+    > set ::budget 1
+    > line 12
+    > call spend app.py:10 n=1
+    > set ::budget 0
+    > return "done"
+    > return "done"
+    > line 3
+    > call divide app.py:20 by=0
+    > end
+    ok 12 steps
+    > watch budget
+    ok
+    > continue
+    ok traveling
+    at 12 depth 2 in divide app.py:20
+    event call divide app.py:20 by=0
+    watch budget 0
+    stopped end
+    > changed budget
+    at 8 depth 3 in spend app.py:10
+    event set ::budget 0
+    ok step 8 from 1 to 0
+    > break call spend if n == 1 and budget < 2
+    ok breakpoint 1
+    > continue back
+    ok traveling
+    at 7 depth 3 in spend app.py:10
+    event call spend app.py:10 n=1
+    watch budget 1
+    stopped breakpoint 1
+    > stack
+    frame 0 spend app.py:10
+    frame 1 spend app.py:12
+    frame 2 main app.py:2
+    ok 3 of 3 frames
+    > print n 1
+    ok 2
+    > quit
+    ok bye
+
+Each connection has its own session, which ends with it. There's no sign-in or encryption, so listen on the loopback address or a network that you trust.
+
+## Traces
+A trace has one event on each line, which may be indented. Step n is the moment just after its nth line, and step 0 is before the first. So a call's step is inside the new frame, and a return's is back in the caller. A trace may end with calls still open.
+
+| Event | Meaning |
+|-|-|
+| `call FUNCTION FILE:LINE [NAME=VALUE]...` | A call begins at that line, with those arguments |
+| `line LINE` | The running call reaches a line of its file |
+| `set NAME VALUE` | One of its variables is written, or with `::NAME` a global one |
+| `return [VALUE]` | It returns, or is unwound |
+
+A value is a number, a quoted text, `true`, `false` or `null`, as in JSON. Record anything else as a text. A name has letters, digits and `_ . $ @ [ ]`, as in `self.items[0]`. If a function or a file has a space in it, put it in double quotes.
+
+## Requests
+Each request gets one reply, whose last line begins with `ok` or `error`. Parts in brackets are optional.
+
+| Request | What it does |
+|-|-|
+| `upload`, the trace, and `end` | Replaces the trace, and goes to step 0. Breakpoints and watches stay |
+| `step [back]` | Travels one step, into any call |
+| `next [back]` | Travels to the nearest step of this frame, over any call, or to the caller if there's none |
+| `finish [back]` | Travels out to the caller: just after this call, or just before it |
+| `continue [back]` | Travels until a breakpoint |
+| `interrupt` | Stops a travel at the step that it has reached |
+| `goto STEP` | Jumps straight there, whatever breakpoints lie between |
+| `where` | Shows the position and the watched variables |
+| `stack [SKIP]` | Lists the frames. Frame 0 is the innermost, and is the default FRAME |
+| `locals [FRAME [SKIP]]`, `globals [SKIP]` | Lists variables. Like `stack`, they show 100 rows, after skipping SKIP |
+| `print NAME [FRAME]` | Shows a value, or `unset` |
+| `changed NAME [FRAME]` | Shows the last earlier step that changed a variable, or `never` |
+| `watch NAME`, `unwatch NAME` | Shows a variable at each stop, or no longer does |
+| `break line FILE:LINE [if CONDITION]` | Stops at a `line` or `call` event on that line |
+| `break call FUNCTION [if CONDITION]` | Stops at a call of the function |
+| `break change NAME [if CONDITION]` | Stops where a variable of that name changes, in any frame |
+| `breakpoints`, `delete ID` | Lists breakpoints, or removes one |
+| `quit` | Closes the connection |
+
+**Names.** A name means the frame's own variable if it has one by then, and otherwise the global one. `::NAME` always means the global one.
+
+**Conditions** are comparisons of names and values by `==`, `!=`, `<`, `<=`, `>` or `>=`, with spaces around each. Join them with `and` and `or`, of which `and` binds tighter. Numbers are compared exactly, and texts by their bytes. Values of different kinds are only `!=`, and no comparison holds for a variable that's unset.
+
+**Traveling.** The four moves reply `ok traveling`. Until the travel stops, every request but `interrupt` is refused. You're then sent the position, the watched variables, and one of `stopped breakpoint ID...`, `stopped arrived`, `stopped start`, `stopped end` or `stopped interrupted`. A breakpoint stops any of the four, but not at the step that it leaves from.
+
+**Errors** are `error CODE MESSAGE`, and change nothing. The code is `unknown` (not a request), `syntax`, `bad_trace` (an event that can't happen), `missing` (no such step, frame, breakpoint or watch), `limit`, `full` (the server is short of memory), `traveling` or `not_traveling`. When the server ends a session, it sends `bye idle`, `bye full` or `bye shutdown`.
+
+**Limits.** A line has up to 4,096 bytes. A trace has up to a million steps, a million arguments and 64 MiB. A session has up to 256 breakpoints of 64 comparisons each, and 256 watches. The largest traces load in a second or two, and take 130 to 500 MB each. Uploads are refused while the server is using over half of its memory, which you can set as in `STET_MEMORY=4G`.
+
+## What's proved
+These hold for every trace, once its lines have been parsed:
+- The stack at a step, each variable's value, and which variables a frame has are what replaying the trace from its start would give. So they don't depend on how you arrived.
+- A travel never passes a breakpoint whose condition holds, in either direction, and stops for one only if it does hold. The stop names exactly those that were hit. How two values compare under each operator is only tested.
+- Stepping over a call, either way, never passes a step of the frame that it left from. Unless a breakpoint, an interruption or the end of the trace stops it, it ends in that very frame, however the calls recurse.
+- The step that's found as a variable's last change did change it, and no step between that one and the current one did. If none is found, there was none.
+- While traveling, every request but `interrupt` is refused, and `interrupt` ends the travel where it is. A refused request or upload changes nothing.
+
+The rest is only tested: parsing, the wording and paging of replies, where `step`, `finish` and a `next` that crosses no call arrive, watches, limits, and all that involves the network, including that an interruption is noticed promptly. Generated sessions are compared with a plain model, and test/run.stet runs the built server on the largest traces. Indexes and arithmetic are checked at run time, where a failure would end only that session.
