@@ -129,6 +129,17 @@ test "clients that travel at once don't affect each other" {
   })
 }
 
+test "clients that upload at once each get their own trace" {
+  with_server(() => {
+    replies = simulate(only: [], () => tasks.map_index(3, n => {
+      _ = send("client-{n}", "upload\ncall f a.c:1 n={n}\n")
+      send("client-{n}", "end\nstep\nprint n\n")
+    }))
+
+    for n, reply in replies { expect reply.ends_with("stopped arrived\nok {n}\n") }
+  })
+}
+
 test "a shutdown doesn't wait for an idle client" {
   with_server(() => {
     expect send("a", "upload\nend\n") == "ok 0 steps\n"
