@@ -1,5 +1,5 @@
 import ./debugger { max_watches }
-import ./helpers { ask, loaded }
+import ./helpers { ask, loaded, stop_after }
 import ./session
 
 const nested = """
@@ -109,6 +109,17 @@ test "the last change skips other frames' variables, and writes of the same valu
   _ = ask(edit debugger, "goto 5")
   expect ask(edit debugger, "changed n").ends_with("ok step 4 from unset to 7")
   expect ask(edit debugger, "changed n 1").ends_with("ok step 2 from 2 to 3")
+}
+
+test "the same number in another spelling is a change, though a condition calls the two equal" {
+  var debugger = loaded("call f a:1 n=1\nset n 1.0\nset n 1.0\nline 2")
+  _ = ask(edit debugger, "goto 4")
+  expect ask(edit debugger, "print n") == "ok 1.0"
+  expect ask(edit debugger, "changed n")
+    == "at 2 depth 1 in f a:1 | event set n 1.0 | ok step 2 from 1 to 1.0"
+
+  _ = ask(edit debugger, "break change n if n == 1")
+  expect stop_after(edit debugger, "continue back") == "2 breakpoint 1"
 }
 
 test "asking again from each answer walks back through a variable's changes" {

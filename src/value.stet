@@ -7,6 +7,10 @@ import ./refusal { refuse }
 pub type Value = number(Text) | text(Text) | boolean(Bool) | null
 
 pub fn try_parse(word: Str) -> Value? {
+  // **Spelling.** Every number is accepted, and keeps each character that it was written with.
+  claim if result is some(:number(spelling)) { spelling == word }
+  claim if number.parse(word) is not none { result is some(:number(_)) }
+
   match word {
     "null" => :null
     "true" => :boolean(true)

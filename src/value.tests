@@ -1,5 +1,6 @@
 test "a value is shown as it was written" {
-  word = each("null", "true", "false", "-1.50e3", `""`, `"a \"b\" é\n"`)
+  word =
+    each("null", "true", "false", "-1.50e3", "1.0", "-0", "007", "1E+02", `""`, `"a \"b\" é\n"`)
   expect "{parse(word)}" == word
 }
 
