@@ -1,15 +1,24 @@
 // Numbers as a trace spells them, such as -12, 0.5 or 1e-07. They're compared exactly, since a
 // float would take two different 64-bit addresses or ids for the same one.
+part arithmetic
 
 // The number `sign` × 0.`digits` × 10^`exponent`. The digits neither begin nor end with 0, and zero
 // has none, so each number has just one form.
 pub type Number { sign: Int, exponent: i128, digits: Text }
+  claim are_digits(@digits.bytes)
+  claim if @digits.is_empty() {
+    @sign == 0 and @exponent == 0
+  } else {
+    @sign is -1 | 1 and @digits[0] != '0' and @digits[@digits.size - 1] != '0'
+  }
 
 fn is_digits(text: Str) -> Bool {
   not text.is_empty() and text.bytes.all(byte => byte.is_digit())
 }
 
 pub fn parse(word: Str) -> Number? {
+  claim if result is some(parsed) { parsed.is_form_of(reading(word.bytes)) }
+
   (mantissa, power) = word.trim_prefix("-").cut(if word.has('E') { 'E' } else { 'e' })
   (whole, fraction) = mantissa.cut('.')
   if not is_digits(whole) or not is_digits(fraction else "0") { return none }
