@@ -2,7 +2,7 @@
 import ./refusal { refuse }
 import ./syntax { Name, parse_name }
 import ./trace { Trace, named, replayed_value }
-import ./value { Order, Value }
+import ./value { Order, Value, are_equal, is_below }
 
 const max_comparisons = 64
 
@@ -127,7 +127,14 @@ pub spec fn Condition.is_true(self, trace: Trace, step: Int) -> Bool {
 spec fn Comparison.is_true(self, trace: Trace, step: Int) -> Bool {
   @left.replayed(trace, step) is some(left)
     and @right.replayed(trace, step) is some(right)
-    and accepts(@operator, value.compare(left, right))
+    and match @operator {
+      :equal => are_equal(left, right)
+      :not_equal => not are_equal(left, right)
+      :less => is_below(left, right)
+      :at_most => is_below(left, right) or are_equal(left, right)
+      :greater => is_below(right, left)
+      :at_least => is_below(right, left) or are_equal(left, right)
+    }
 }
 
 spec fn Operand.replayed(self, trace: Trace, step: Int) -> Value? {

@@ -19,6 +19,22 @@ test "each operator compares numbers as usual" {
   expect is_true("{a} > {b}") == (a > b) and is_true("{a} >= {b}") == (a >= b)
 }
 
+test "each operator compares texts by their bytes" {
+  ascending = [`""`, `"Bob"`, `"an"`, `"ann"`, `"anna"`, `"bob"`, `"z"`, `"é"`]
+  (left, right) = (each(0..ascending.size), each(0..ascending.size))
+  (a, b) = (ascending[left], ascending[right])
+  expect is_true("{a} == {b}") == (left == right) and is_true("{a} != {b}") == (left != right)
+  expect is_true("{a} < {b}") == (left < right) and is_true("{a} <= {b}") == (left <= right)
+  expect is_true("{a} > {b}") == (left > right) and is_true("{a} >= {b}") == (left >= right)
+}
+
+test "truth values and null are equal only to themselves, and have no order" {
+  (a, b) = (each("true", "false", "null"), each("true", "false", "null", "0", `""`))
+  expect is_true("{a} == {b}") == (a == b) and is_true("{a} != {b}") == (a != b)
+  expect is_true("{a} <= {b}") == (a == b) and is_true("{a} >= {b}") == (a == b)
+  expect not is_true("{a} < {b} or {a} > {b}")
+}
+
 expect is_true(`n == or and ::n > n and name == "a and b" and done != true`)
 expect is_true("n == 2 or n == 3 and n == 4")
 expect is_true("n == 4 and n == 3 or n == 2")

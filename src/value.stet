@@ -4,7 +4,9 @@ import ./number
 import ./refusal { refuse }
 
 // A number is kept as it was spelled, so that it's shown as it was recorded.
-pub type Value = number(Text) | text(Text) | boolean(Bool) | null
+pub type Value = number(Spelling) | text(Text) | boolean(Bool) | null
+
+pub type Spelling = Text where number.parse(it) is not none
 
 pub fn try_parse(word: Str) -> Value? {
   // **Spelling.** Every number is accepted, and keeps each character that it was written with.
@@ -40,9 +42,17 @@ pub Value is Shown {
 pub type Order = less | equal | greater | different
 
 pub fn compare(left: Value, right: Value) -> Order {
+  claim never panics
+  claim terminates
+
+  claim (result is :equal) == are_equal(left, right)
+  claim (result is :less) == is_below(left, right)
+  claim (result is :greater) == is_below(right, left)
+
   match (left, right) {
     (:number(a), :number(b)) => {
       (x, y) = (exact(a), exact(b))
+      proof number.compares_exactly(x, a.bytes, y, b.bytes)
       if x == y { :equal } else if x.is_less_than(y) { :less } else { :greater }
     }
     (:text(a), :text(b)) => if a == b { :equal } else if a < b { :less } else { :greater }
@@ -50,6 +60,24 @@ pub fn compare(left: Value, right: Value) -> Order {
   }
 }
 
-fn exact(spelling: Str) -> number.Number {
+fn exact(spelling: Spelling) -> number.Number {
   number.parse(spelling) else panic("a number's spelling is checked when it's read")
+}
+
+// ## What a comparison means. These mustn't call `compare`, which they judge.
+
+pub spec fn are_equal(left: Value, right: Value) -> Bool {
+  match (left, right) {
+    (:number(a), :number(b)) => number.difference(a.bytes, b.bytes) == 0
+    else => left == right
+  }
+}
+
+// Only two numbers or two texts have an order.
+pub spec fn is_below(left: Value, right: Value) -> Bool {
+  match (left, right) {
+    (:number(a), :number(b)) => number.difference(a.bytes, b.bytes) < 0
+    (:text(a), :text(b)) => a.bytes.less(b.bytes)
+    else => false
+  }
 }
