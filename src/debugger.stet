@@ -17,10 +17,18 @@ pub type Debugger {
   pub readonly step: Int = 0,
   pub readonly travel: Travel? = none,
   pub readonly breakpoints: List<Numbered> = [],
-  last_id: Int = 0,
+  pub readonly last_id: Int = 0,
   pub readonly watches: List<Name> = [],
 }
   claim 0 <= @step <= @trace.events.size
+
+  // No two breakpoints have the same id, and no name is watched twice.
+  claim every at, each in @breakpoints {
+    each.id <= @last_id and every earlier in 0..at { @breakpoints[earlier].id < each.id }
+  }
+  claim every at, name in @watches {
+    every earlier in 0..at { @watches[earlier] != name }
+  }
 
   // A travel that's under way hasn't met a reason to stop, in this slice or any earlier one.
   claim if @travel is some(travel) {

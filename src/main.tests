@@ -54,6 +54,14 @@ test "a new trace starts at step 0, and keeps the breakpoints" {
   })
 }
 
+test "a new trace keeps the watches" {
+  with_server(() => {
+    _ = send("a", "watch x\nupload\ncall f a.c:1 x=1\nend\nwatch ::y\n")
+    expect send("a", "upload\ncall g b.c:5 x=2\nend\ngoto 1\n")
+      == "ok 1 steps\nat 1 depth 1 in g b.c:5\nevent call g b.c:5 x=2\nwatch x 2\nwatch ::y unset\nok\n"
+  })
+}
+
 test "an upload that's cut off affects nobody else" {
   with_server(() => {
     expect send("a", "upload\ncall f a.c:1\nend\n") == "ok 1 steps\n"

@@ -144,6 +144,14 @@ test "watched variables are shown at each stop, as the running frame sees them" 
   expect ask(edit debugger, "where").ends_with("event return | watch ::total 1 | ok")
 }
 
+test "unwatch removes just the name that it's given" {
+  var debugger = loaded("")
+  for name in ["a", "::n", "n", "z"] { _ = ask(edit debugger, "watch {name}") }
+  expect ask(edit debugger, "unwatch n") == "ok"
+  expect ask(edit debugger, "where")
+    == "at 0 depth 0 | watch a unset | watch ::n unset | watch z unset | ok"
+}
+
 test "watches are limited" {
   var debugger = loaded(rewrites)
   for index in 0..max_watches { expect ask(edit debugger, "watch v{index}") == "ok" }

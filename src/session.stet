@@ -1,5 +1,5 @@
 // Carries out requests. Nothing here waits, so its tests need no network.
-import ./debugger { Debugger }
+import ./debugger { Debugger, Numbered }
 import ./refusal { Refusal, refuse }
 import ./report
 import ./request { Request }
@@ -39,6 +39,18 @@ pub fn respond(edit debugger: Debugger, request: Request) -> Action {
       and travel.from == debugger.step
   }
 
+  // Nothing else starts a travel.
+  claim if succeeds and request is not :move(_, _) { not debugger.is_traveling() }
+
+  // **Breakpoints and watches.** A request adds or removes just the one that it names.
+  claim if succeeds { has_right_breakpoints(old debugger, request, debugger) }
+  claim if succeeds { has_right_watches(old debugger, request, debugger) }
+
+  // And none is refused without a reason.
+  claim if not was_traveling and request is not :query(_) {
+    succeeds == is_possible(old debugger, request)
+  }
+
   if debugger.is_traveling() and request is not :interrupt {
     refuse(:traveling, "only interrupt is accepted until the travel stops")
   }
@@ -75,9 +87,53 @@ pub fn respond(edit debugger: Debugger, request: Request) -> Action {
   }
 }
 
+spec fn has_right_breakpoints(before: Debugger, request: Request, after: Debugger) -> Bool {
+  if request is :add_breakpoint(breakpoint) {
+    return after.last_id == before.last_id + 1
+      and after.breakpoints == before.breakpoints + [Numbered { id: after.last_id, breakpoint }]
+  }
+
+  after.last_id == before.last_id
+    and if request is :delete_breakpoint(id) {
+      after.breakpoints == before.breakpoints.filter(each => each.id != id)
+    } else {
+      after.breakpoints == before.breakpoints
+    }
+}
+
+spec fn has_right_watches(before: Debugger, request: Request, after: Debugger) -> Bool {
+  match request {
+    :watch(name) if not before.watches.has(name) => after.watches == before.watches + [name]
+    :unwatch(name) => after.watches == before.watches.filter(each => each != name)
+    else => after.watches == before.watches
+  }
+}
+
+// Whether a stopped session can carry out a request. The limits are those in README.md.
+spec fn is_possible(debugger: Debugger, request: Request) -> Bool {
+  match request {
+    :go_to(step) => 0 <= step <= debugger.trace.events.size
+    :interrupt => false
+    :add_breakpoint(_) => debugger.breakpoints.size < 256
+    :delete_breakpoint(id) => any each in debugger.breakpoints { each.id == id }
+    :watch(name) => debugger.watches.has(name) or debugger.watches.size < 256
+    :unwatch(name) => debugger.watches.has(name)
+    :upload | :query(_) | :move(_, _) | :quit => true
+  }
+}
+
 // Returns the reply.
 pub fn finish_upload(edit debugger: Debugger, take upload: Upload) -> Text {
-  claim if (old upload).is_refused() { identical(debugger, old debugger) }
+  claim if (old upload).is_refused() {
+    identical(debugger, old debugger)
+  } else {
+    debugger.step == 0
+  }
+
+  // Breakpoints and watches stay.
+  claim debugger.breakpoints == old debugger.breakpoints
+    and debugger.last_id == old debugger.last_id
+  claim debugger.watches == old debugger.watches
 
   trace = upload.finish() catch refusal { return refusal.line() }
   debugger.load(trace)
