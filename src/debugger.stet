@@ -1,9 +1,11 @@
 // One programmer's trace, and her position in it. The position is only a step's number. All that
 // she sees there is looked up in the trace, so it can't depend on how she arrived.
+part arrival
+
 import ./breakpoint { Breakpoint }
 import ./refusal { refuse }
 import ./syntax { Name }
-import ./trace { Trace, frames_nest, outside, replayed_stack, stack_matches_replay }
+import ./trace { Trace, frames_rank_as_depths, outside, replayed_stack, stack_matches_replay }
 import ./travel { Direction, Stop, Stride, Travel }
 import ./writes { Variable }
 
@@ -42,7 +44,7 @@ pub type Debugger {
 spec fn is_clear(trace: Trace, breakpoints: [Numbered], travel: Travel, to: Int) -> Bool {
   every step in 0..trace.places.size {
     if travel.passes(step, to) {
-      not travel.has_arrived(trace.places[step].frame) and not has_hit(trace, breakpoints, step)
+      not travel.is_destination(trace, step) and not has_hit(trace, breakpoints, step)
     }
   }
 }
@@ -180,14 +182,19 @@ pub fn Debugger.advance(edit self, max_steps: Size) -> Stop? {
     }
   }
 
+  // **Arriving.** `step` goes one step, `finish` ends in the caller, and `next` ends in this call
+  // or its caller. All the calls further out are as they were.
+  claim if old @travel is some(travel) and result == :arrived {
+    is_right_arrival(@trace, travel, @step)
+  }
+
+  proof if @travel is some(begun) { own_steps_end_next(@trace, begun) }
   for taken in 0..max_steps {
     invariant identical(self, Debugger { ..old self, step: @step })
     invariant @travel is some(travel) and @step == old @step + taken * travel.direction.delta
 
     if @take_step() is some(stop) {
-      proof if old @travel is some(begun) and stop is :arrived and is_over_call(@trace, begun) {
-        lands_in_same_frame(self, begun)
-      }
+      proof if old @travel is some(begun) and stop is :arrived { arrives_rightly(self, begun) }
 
       return stop
     }
@@ -215,6 +222,7 @@ fn Debugger.take_step(edit self) -> Stop? {
   if next < 0 { return :start }
   if next > @trace.last_step() { return :end }
 
+  proof frames_tell_arrival(@trace, @breakpoints, travel, next)
   hits = @hits_at(next)
   @step = next
   if not hits.is_empty() { return :breakpoints(hits) }
@@ -237,7 +245,7 @@ spec fn Debugger.is_right_stop(self, travel: Travel, stop: Stop) -> Bool {
       is_ahead
         and is_clear(@trace, @breakpoints, travel, @step)
         and not has_hit(@trace, @breakpoints, @step)
-        and travel.has_arrived(@trace.places[@step].frame)
+        and travel.is_destination(@trace, @step)
     }
     :start =>
       travel.direction is :backward and @step == 0 and is_clear(@trace, @breakpoints, travel, -1)
@@ -256,24 +264,16 @@ spec fn is_over_call(trace: Trace, travel: Travel) -> Bool {
   }
 }
 
-proof fn lands_in_same_frame(debugger: Debugger, travel: Travel) {
-  spec places = debugger.trace.places
-
-  require 0 <= travel.from < places.size and travel.frame == places[travel.from].frame
-  require is_over_call(debugger.trace, travel) and debugger.is_right_stop(travel, :arrived)
-
-  claim places[debugger.step].frame == travel.frame
-
-  if travel.direction is :backward {
-    // It can't have gone back past the frame's own call.
-    prove places[travel.frame].frame <= travel.frame < travel.from
-    frames_nest(debugger.trace, travel.from, debugger.step)
-  } else {
-    // The call that has just returned can't have been open when the travel began.
-    prove places[travel.from + 1].frame > travel.frame
-    if places[debugger.step - 1].frame <= travel.from {
-      frames_nest(debugger.trace, debugger.step - 1, travel.from)
-    }
+spec fn is_right_arrival(trace: Trace, travel: Travel, step: Int) -> Bool {
+  (before, now) = (replayed_stack(trace.events, travel.from), replayed_stack(trace.events, step))
+  is_in_caller = before.size > 0 and now == before[1..]
+  is_in_same_call = now.size == before.size
+    and (before.is_empty() or now[0].call == before[0].call and now[1..] == before[1..])
+  match travel.stride {
+    :into => step == travel.from + (if travel.direction is :forward { 1 } else { -1 })
+    :over => is_in_same_call or is_in_caller
+    :out => is_in_caller
+    :onward => false
   }
 }
 

@@ -1,4 +1,5 @@
 // The ways to move through a trace, and where each of them is headed.
+import ./trace { Trace, replayed_stack }
 
 pub table Direction | delta: Int {
   forward           | 1
@@ -18,6 +19,17 @@ pub fn Travel.has_arrived(self, frame: Int) -> Bool {
     :into => true
     :over => frame <= @frame
     :out => frame < @frame
+    :onward => false
+  }
+}
+
+// What `has_arrived` means, in terms of a replay of the trace.
+pub spec fn Travel.is_destination(self, trace: Trace, step: Int) -> Bool {
+  (before, now) = (replayed_stack(trace.events, @from), replayed_stack(trace.events, step))
+  match @stride {
+    :into => true
+    :over => now.size <= before.size
+    :out => now.size < before.size
     :onward => false
   }
 }
