@@ -5,7 +5,9 @@ part arrival
 import ./breakpoint { Breakpoint }
 import ./refusal { refuse }
 import ./syntax { Name }
-import ./trace { Trace, frames_rank_as_depths, outside, replayed_stack, stack_matches_replay }
+import ./trace {
+  Trace, frames_rank_as_depths, named, outside, replayed_stack, stack_matches_replay,
+}
 import ./travel { Direction, Stop, Stride, Travel }
 import ./writes { Variable }
 
@@ -93,7 +95,20 @@ pub fn Debugger.frame(self, level: Int) -> Int {
   @trace.places[caller].frame
 }
 
+pub spec fn Debugger.has_level(self, level: Int) -> Bool {
+  level == 0 or 0 < level < replayed_stack(@trace.events, @step).size
+}
+
+// The variable that a name means at a level of the replayed stack.
+pub spec fn Debugger.meaning(self, name: Name, level: Int) -> Variable {
+  open_call = replayed_stack(@trace.events, @step).get(level)
+  named(@trace, name, if open_call is some(found) { found.call } else { outside }, @step)
+}
+
 pub fn Debugger.variable(self, name: Name, level: Int) -> Variable {
+  claim succeeds == @has_level(level)
+  claim if succeeds { result == @meaning(name, level) }
+
   @trace.resolve(name, @frame(level), @step)
 }
 

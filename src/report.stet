@@ -2,13 +2,30 @@
 import ./debugger { Debugger }
 import ./refusal { refuse }
 import ./request { Query }
-import ./trace { Trace, outside }
+import ./syntax { Name }
+import ./trace { Trace, is_change, outside, replayed_value }
 import ./travel { Stop }
+import ./value { Value }
 import ./writes { Variable }
 
 const page_size = 100
 
 pub fn answer(debugger: Debugger, query: Query) -> Text {
+  // **Names.** A reply is about the variable that the name means in the frame that was asked for.
+  claim if query is :print(name, level) {
+    succeeds == debugger.has_level(level)
+      and if succeeds { result == "ok {shown(value_meant(debugger, name, level))}\n" }
+  }
+
+  claim if query is :last_change(name, level) {
+    succeeds == debugger.has_level(level)
+      and if succeeds {
+        result == change_reply(debugger.trace, debugger.meaning(name, level), debugger.step)
+      }
+  }
+
+  claim if query is :position { succeeds and result == stop_rows(debugger) + "ok\n" }
+
   (trace, step) = (debugger.trace, debugger.step)
   match query {
     :position => "{stop_rows(debugger)}ok\n"
@@ -28,13 +45,7 @@ pub fn answer(debugger: Debugger, query: Query) -> Text {
     }
     :globals(skip) => variables_page(debugger, outside, skip)
     :print(name, level) => "ok {shown_value(trace, debugger.variable(name, level), step)}\n"
-    :last_change(name, level) => {
-      variable = debugger.variable(name, level)
-      change = trace.last_change(variable, step) else return "ok never\n"
-      before = shown_value(trace, variable, change - 1)
-      after = shown_value(trace, variable, change)
-      "{position_rows(trace, change)}ok step {change} from {before} to {after}\n"
-    }
+    :last_change(name, level) => change_reply(trace, debugger.variable(name, level), step)
     :breakpoints => {
       rows = debugger.breakpoints.map(each => "breakpoint {each.id} {each.breakpoint}\n")
       "{rows.join("")}ok {rows.size} breakpoints\n"
@@ -42,8 +53,35 @@ pub fn answer(debugger: Debugger, query: Query) -> Text {
   }
 }
 
+spec fn value_meant(debugger: Debugger, name: Name, level: Int) -> Value? {
+  replayed_value(debugger.trace, debugger.meaning(name, level), debugger.step)
+}
+
+fn change_reply(trace: Trace, variable: Variable, step: Int) -> Text {
+  require 0 <= step <= trace.last_step()
+
+  claim if every earlier in 1..step { not is_change(trace, variable, earlier) } {
+    result == "ok never\n"
+  }
+
+  claim every at in 1..step {
+    if is_change(trace, variable, at)
+        and every later in at + 1..step { not is_change(trace, variable, later) } {
+      (from, to) = (replayed_value(trace, variable, at - 1), replayed_value(trace, variable, at))
+      result == "{position_rows(trace, at)}ok step {at} from {shown(from)} to {shown(to)}\n"
+    }
+  }
+
+  change = trace.last_change(variable, step) else return "ok never\n"
+  before = shown_value(trace, variable, change - 1)
+  after = shown_value(trace, variable, change)
+  "{position_rows(trace, change)}ok step {change} from {before} to {after}\n"
+}
+
 // What a client is sent when a travel ends.
 pub fn stop_notice(debugger: Debugger, stop: Stop) -> Text {
+  claim succeeds and result.starts_with(stop_rows(debugger))
+
   reason: Text = match stop {
     :breakpoints(ids) => "breakpoint {ids.map(id => "{id}").join(" ")}"
     :arrived => "arrived"
@@ -57,13 +95,21 @@ pub fn stop_notice(debugger: Debugger, stop: Stop) -> Text {
 
 // The current position, and the watched variables.
 fn stop_rows(debugger: Debugger) -> Text {
-  (trace, step) = (debugger.trace, debugger.step)
-  var rows = position_rows(trace, step)
-  for name in debugger.watches {
-    rows.add("watch {name} {shown_value(trace, debugger.variable(name, 0), step)}\n")
-  }
+  claim succeeds
+    and result.bytes
+      == position_rows(debugger.trace, debugger.step).bytes
+        + debugger.watches.flat_map(name => watch_row(debugger, name).bytes)
+
+  var rows = position_rows(debugger.trace, debugger.step)
+  for name in debugger.watches { rows.add(watch_row(debugger, name)) }
 
   rows
+}
+
+fn watch_row(debugger: Debugger, name: Name) -> Text {
+  claim succeeds and result == "watch {name} {shown(value_meant(debugger, name, 0))}\n"
+
+  "watch {name} {shown_value(debugger.trace, debugger.variable(name, 0), debugger.step)}\n"
 }
 
 // Says where a step is, and what happened there.
@@ -84,7 +130,11 @@ fn source_at(trace: Trace, step: Int) -> Text {
 }
 
 fn shown_value(trace: Trace, variable: Variable, step: Int) -> Text {
-  if trace.value_at(variable, step) is some(value) { "{value}" } else { "unset" }
+  shown(trace.value_at(variable, step))
+}
+
+fn shown(found: read Value?) -> Text {
+  if found is some(held) { "{held}" } else { "unset" }
 }
 
 fn variables_page(debugger: Debugger, frame: Int, skip: Int) -> Text {

@@ -39,6 +39,11 @@ pub fn respond(edit debugger: Debugger, request: Request) -> Action {
       and travel.from == debugger.step
   }
 
+  // What she's shown is the answer to the query that she sent.
+  claim if not was_traveling and request is :query(query) {
+    if report.answer(debugger, query) returns text { succeeds and result == :reply(text) }
+  }
+
   // Nothing else starts a travel.
   claim if succeeds and request is not :move(_, _) { not debugger.is_traveling() }
 
