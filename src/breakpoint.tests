@@ -84,3 +84,12 @@ test "breakpoints are limited, and the more there are, the shorter a slice of tr
   expect session.travel_on(edit debugger) is none
   expect 0 < debugger.step < 100
 }
+
+test "the more comparisons a condition has, the shorter a slice of travel is" {
+  var debugger = loaded("call f a:1 n=1\n".repeat(100))
+  condition = List.filled(32, "n == 1 and n == 2").join(" or ")
+  expect ask(edit debugger, "break call f if {condition}") == "ok breakpoint 1"
+  _ = ask(edit debugger, "continue")
+  expect session.travel_on(edit debugger) is none
+  expect 0 < debugger.step <= 64
+}

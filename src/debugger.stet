@@ -178,6 +178,8 @@ pub fn Debugger.advance(edit self, max_steps: Size) -> Stop? {
     travel: if result is none { old @travel } else { none },
   })
 
+  claim (@step - old @step).abs() <= max_steps
+
   // **Stopping.** A travel stops at the nearest step that has a reason, and gives that reason.
   claim old @travel is some(travel) and match result {
     some(stop) => @is_right_stop(travel, stop)
@@ -247,7 +249,7 @@ fn Debugger.take_step(edit self) -> Stop? {
   none
 }
 
-spec fn Debugger.is_right_stop(self, travel: Travel, stop: Stop) -> Bool {
+pub spec fn Debugger.is_right_stop(self, travel: Travel, stop: Stop) -> Bool {
   is_ahead = if travel.direction is :forward { travel.from < @step } else { @step < travel.from }
   match stop {
     :breakpoints(ids) => {

@@ -3,6 +3,7 @@ import ./debugger { Debugger, Numbered }
 import ./refusal { Refusal, refuse }
 import ./report
 import ./request { Request }
+import ./travel { Stop }
 import ./upload { Upload }
 
 // How far a travel goes before the server looks for an interruption, if it has no breakpoints to
@@ -147,7 +148,31 @@ pub fn finish_upload(edit debugger: Debugger, take upload: Upload) -> Text {
 
 // Takes a travel one slice further, and returns the notice to send if it stopped.
 pub fn travel_on(edit debugger: Debugger) -> Text? {
+  require debugger.is_traveling()
+
+  // She's told of a stop just when the travel ends, and is given the right reason.
+  claim succeeds and (result is none) == debugger.is_traveling()
+  claim if succeeds and result is some(notice) and old debugger.travel is some(travel) {
+    any stop: Stop {
+      debugger.is_right_stop(travel, stop) and notice == report.stop_notice(debugger, stop)
+    }
+  }
+
+  // **A slice** always gets somewhere, and an interruption never waits for more than 4,096 tests
+  // and one more step.
+  claim debugger.step != old debugger.step or not debugger.is_traveling()
+  claim ((debugger.step - old debugger.step).abs() - 1) * tests_per_step(old debugger.breakpoints)
+    < 4096
+
   work_per_step = 1 + debugger.breakpoints.sum(each => each.breakpoint.work())
   stop = try debugger.advance(steps_per_slice.ceil_div(work_per_step))
   report.stop_notice(debugger, stop)
+}
+
+// At each step, a travel may test whether it has arrived, each breakpoint, and each comparison.
+spec fn tests_per_step(breakpoints: [Numbered]) -> Int {
+  1 + breakpoints.sum(each => match each.breakpoint.condition {
+    some(required) => 1 + required.alternatives.sum(group => group.size)
+    none => 1
+  })
 }
