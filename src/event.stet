@@ -9,7 +9,9 @@ pub data Call { function: Text, location: Location, arguments: List<Argument> }
 // Calls are boxed to keep the other events small.
 pub type Event = call(Box<Call>) | line(Int) | set(name: Name, value: Value) | returned(Value?)
 
-pub fn parse(words: [Str]) -> Event {
+pub fn parse_line(line: [u8]) -> Event { parse(syntax.split_words(line)) }
+
+fn parse(words: [Str]) -> Event {
   match words {
     ["call", function, location, ..] => {
       arguments = parse_arguments(words[3..])

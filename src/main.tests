@@ -24,6 +24,13 @@ test "an upload gets one reply, at its end" {
   })
 }
 
+test "a bad upload is told of its first bad line, even if a later one is too long" {
+  with_server(() => {
+    expect send("a", "upload\ncall f a.c:1\nreturn\nreturn\n{"x".repeat(9000)}\n  end \nwhere\n")
+      == "error bad_trace line 3: no call is open\nat 0 depth 0\nok\n"
+  })
+}
+
 test "a stranger's line closes the connection" {
   with_server(() => {
     reply = write_bytes("a", "HELO there\nupload\nend\n", 1s)

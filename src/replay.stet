@@ -19,6 +19,13 @@ pub spec fn replayed_stack(events: [Event], step: Int) -> [OpenCall] {
   }
 }
 
+// Whether an event can come next. While no call is open, only a call or a global's write can.
+pub spec fn Trace.can_happen(self, event: Event) -> Bool {
+  replayed_stack(@events, @events.size).size > 0
+    or event is :call(_)
+    or event is :set(name, _) and name.is_global
+}
+
 // How the place at a step follows from its event and the earlier places.
 spec fn follows(places: [Place], step: Int, event: Event) -> Bool {
   if not 0 < step < places.size { return false }

@@ -133,7 +133,7 @@ pub fn finish_upload(edit debugger: Debugger, take upload: Upload) -> Text {
   claim if (old upload).is_refused() {
     identical(debugger, old debugger)
   } else {
-    debugger.step == 0
+    debugger.step == 0 and debugger.trace.events == (old upload).trace.events
   }
 
   // Breakpoints and watches stay.

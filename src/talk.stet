@@ -4,6 +4,7 @@ import runtime
 import tasks
 import server/listener
 import ./debugger { Debugger }
+import ./event { Event }
 import ./refusal { Refusal, refuse }
 import ./request
 import ./session { Action }
@@ -72,8 +73,23 @@ fn read_line(edit connection: listener.Connection) -> List<u8> {
 }
 
 fn read_upload(edit connection: listener.Connection) -> Upload {
+  // **An accepted upload** has an event for each line that was read before the last, and no other.
+  claim if succeeds and not result.is_refused() {
+    read_line.calls.size == result.trace.events.size + 1 and were_sent(result.trace.events)
+  }
+
+  // Accepted or not, it's read up to the first `end`.
+  claim if succeeds { last read_line returned line and line.trim() == "end" }
+  claim before read_line(_) {
+    every read_line returned earlier { earlier.trim() != "end" }
+  }
+
   var upload = Upload.new()
   loop {
+    invariant if not upload.is_refused() {
+      read_line.calls.size == upload.trace.events.size and were_sent(upload.trace.events)
+    }
+
     line = read_line(edit connection) catch Refusal(refusal) {
       upload.abandon(refusal)
       continue
@@ -85,6 +101,15 @@ fn read_upload(edit connection: listener.Connection) -> Upload {
     }
 
     upload.add_line(line)
+  }
+}
+
+// Whether the first lines that were read spell these events.
+spec fn were_sent(events: [Event]) -> Bool {
+  events.size <= read_line.calls.size and every at, recorded in events {
+    read_line.calls[at].result is some(line)
+      and event.parse_line(line) returns sent
+      and sent == recorded
   }
 }
 

@@ -40,8 +40,10 @@ pub fn Trace.new() -> Trace { Trace {} }
 pub fn Trace.last_step(self) -> Int { @events.size }
 
 pub fn Trace.append(edit self, take event: Event) {
+  claim succeeds == (old self).can_happen(old event)
   claim @events == if succeeds { old @events + [old event] } else { old @events }
 
+  proof stack_matches_replay(self, @events.size)
   before = @places[@last_step()]
   if before.frame == outside and needs_open_call(event) { refuse(:bad_trace, "no call is open") }
 

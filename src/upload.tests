@@ -19,3 +19,6 @@ test "a trace can reach each limit, but not pass it" {
   expect outcome(text, Limits { arguments: 1 }).starts_with("error limit line 2: ")
   expect outcome(text, Limits { bytes: text.size - 1 }).starts_with("error limit line 2: ")
 }
+
+// These are the limits in README.md.
+expect Limits {} == Limits { steps: 1_000_000, arguments: 1_000_000, bytes: 64 * 1024 * 1024 }
