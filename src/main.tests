@@ -124,6 +124,26 @@ test "half of a request doesn't hold up a travel" {
   })
 }
 
+const too_long = "error limit a line can have 4096 bytes\n"
+
+test "a line that's too long is refused during a travel, which can still be interrupted" {
+  with_server(() => {
+    _ = upload_long_trace("a")
+    reply = send("a", "continue\n{"x".repeat(4097)}\ninterrupt\n")
+    expect reply.starts_with("ok traveling\n{too_long}ok\nat ")
+    expect reply.ends_with("\nstopped interrupted\n")
+  })
+}
+
+test "half of a line that's too long doesn't hold up a travel, and no part of it is a request" {
+  with_server(() => {
+    position = on_line_2(upload_long_trace("a"))
+    padding = " ".repeat(each(4092, 4097, 4098, 4099, 20_000))
+    expect send("a", "continue\n{padding}") == "ok traveling\n{position}stopped end\n"
+    expect send("a", "where\r\nwhere\n") == "{too_long}{position}ok\n"
+  })
+}
+
 test "clients that travel at once don't affect each other" {
   with_server(() => {
     last_step = upload_long_trace("a")

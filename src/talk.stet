@@ -12,6 +12,9 @@ import ./upload { Upload }
 
 const max_line_size = 4096
 
+// This much without a line feed is too long, even if it ends with a carriage return.
+const overlong_size = max_line_size + 2
+
 // How long a programmer who has uploaded a trace may be silent between requests.
 const thinking_time = 8h
 
@@ -60,8 +63,21 @@ fn next_action(edit connection: listener.Connection, edit debugger: Debugger) ->
 
 // Takes in what has arrived, without waiting for more.
 fn has_whole_line(edit connection: listener.Connection) -> Bool {
+  // A line that never ends can't fill the memory, and is never cut down to a size that's allowed.
+  claim if succeeds { result == connection.buffered().has('\n') }
+  claim if succeeds and not result { connection.buffered_size() <= overlong_size }
+  claim if succeeds and connection.consumed != old connection.consumed {
+    connection.buffered_size() > max_line_size + "\r".size
+  }
+
   _ = connection.wait_for_more_input_or(never_woken, 0s, () => false)
-  connection.buffered().has('\n') or connection.buffered_size() > max_line_size + 1
+  if connection.buffered().has('\n') { return true }
+
+  // Waiting for the end of an overlong line would hold up the travel. So only enough of it is kept
+  // to have it refused when it does end.
+  excess = connection.buffered_size() - overlong_size
+  if excess > 0 { connection.skip(excess) }
+  false
 }
 
 // A line that's too long is skipped and refused.
