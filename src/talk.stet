@@ -51,10 +51,19 @@ pub fn handle_connection(edit connection: listener.Connection) {
 
 // Waits for a request and carries it out, or returns a notice if a travel stops first.
 fn next_action(edit connection: listener.Connection, edit debugger: Debugger) -> Action {
+  // **Between slices,** the input is always looked at, and no slice follows a whole request.
+  claim before session.travel_on(_) {
+    has_whole_line.calls.size == session.travel_on.calls.size
+      and every has_whole_line returned has_line { not has_line }
+  }
+
   connection.mark_idle()  // A shutdown doesn't wait for a connection that is between requests.
   while debugger.is_traveling() {
     if session.travel_on(edit debugger) is some(notice) { return :reply(notice) }
-    if not tasks.yield_now() { fail listener.EndReason.aborted }
+
+    // A shutdown doesn't cancel a session that has half of a request until it may be too late for
+    // the goodbye. Nothing else cancels one, and failing with `aborted` would lose the goodbye too.
+    if not tasks.yield_now() or listener.is_draining() { fail listener.EndReason.draining }
     if has_whole_line(edit connection) { break }
   }
 

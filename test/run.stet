@@ -1,5 +1,5 @@
-// Tries the built server for what a simulation can't show: real sockets, the largest traces, an
-// interruption that arrives in the middle of a travel, and running short of memory.
+// Tries the built server for what a simulation can't show: real sockets, the largest traces, what
+// arrives in the middle of a travel, and running short of memory.
 import exec
 import net
 import settings
@@ -38,8 +38,22 @@ fn Client.receive(edit self, expected: Str) {
   }
 }
 
+// The server has to close the connection, without a reset and with nothing more to say.
+fn Client.expect_end(edit self) {
+  line = @connection.read_line(8192) catch reason {
+    if reason is :closed { return }
+    panic("the connection wasn't closed: {reason}")
+  }
+
+  panic("expected the end, but got `{line.utf8_lossy()}`")
+}
+
+fn Client.send(edit self, text: Str) {
+  @connection.send(text) catch e { panic("couldn't send: {e}") }
+}
+
 fn Client.ask(edit self, request: Str, expected: Str) {
-  @connection.send("{request}\n") catch e { panic("couldn't send: {e}") }
+  @send("{request}\n")
   @receive(expected)
 }
 
@@ -66,11 +80,14 @@ fn browse_deepest_stack(edit client: Client) {
   client.ask("print n", "ok 3")
 }
 
-// With all these breakpoints, crossing the deepest stack would take many minutes.
-fn interrupt_slowest_travel(edit client: Client, edit other: Client) {
+fn add_slowest_breakpoints(edit client: Client) {
   condition = List.filled(64, "n < -1").join(" or ")
   for _ in 0..255 { client.ask("break call f if {condition}", "ok breakpoint") }
+}
 
+// With all these breakpoints, crossing the deepest stack would take many minutes.
+fn interrupt_slowest_travel(edit client: Client, edit other: Client) {
+  add_slowest_breakpoints(edit client)
   client.ask("continue", "ok traveling")
   started = Clock.monotonic()
   other.ask("where", "ok")
@@ -101,6 +118,53 @@ fn survive_short_memory(edit client: Client) {
   client.ask("upload\ncall main a.c:1\nreturn\nend", "ok 2 steps")
 }
 
+// Connects, and starts a travel that would take minutes.
+fn traveler(port: net.Port) -> Client {
+  var client = Client.new(port)
+  client.ask("upload\n{"call f a.c:1 n=0\n".repeat(50_000)}end", "ok 50000 steps")
+  add_slowest_breakpoints(edit client)
+  client.ask("continue", "ok traveling")
+  client
+}
+
+fn leave_while_traveling(port: net.Port) {
+  var client = traveler(port)
+  Net.shutdown(client.socket)
+  client.expect_end()
+}
+
+// The line takes many slices to arrive, and its last word mustn't be taken for a request.
+fn flood_while_traveling(port: net.Port) {
+  var client = traveler(port)
+  client.send(" ".repeat(100_000))
+  client.ask("interrupt", "error limit ")
+  client.ask("interrupt", "ok")
+  client.receive("stopped interrupted")
+}
+
+// Each traveler gets a goodbye without delay, even one who has sent half of a request.
+fn shut_down_while_traveling(port: net.Port) {
+  var clients = List<Client>(), signaled = Clock.monotonic()
+  with_server(port, "300M", () => {
+    for unfinished in ["", "whe"] {
+      var client = traveler(port)
+      client.send(unfinished)
+      clients.push(client)
+    }
+
+    // Once a later client has had a reply, the server has read what those two sent.
+    _ = traveler(port)
+    signaled = Clock.monotonic()
+  })
+
+  // The listener would give up on its sessions after about 3.5 s.
+  if Clock.monotonic() - signaled > 3s { panic("the travels held up the shutdown") }
+  for edit client in clients {
+    client.receive("bye shutdown")
+    client.expect_end()
+  }
+}
+
 fn main() {
   port = settings.port("PORT") else panic("PORT isn't set")
   with_server(port, "3G", () => {
@@ -114,4 +178,11 @@ fn main() {
     var client = Client.new(port)
     survive_short_memory(edit client)
   })
+
+  with_server(port, "300M", () => {
+    leave_while_traveling(port)
+    flood_while_traveling(port)
+  })
+
+  shut_down_while_traveling(port)
 }

@@ -1,0 +1,40 @@
+// In a scene, a travel takes no time, so nothing can happen in the middle of one. These tests hand
+// next_action a traveling session, and a connection on which something has already happened.
+import fake_net
+import ./helpers { ask, loaded }
+import ./session { steps_per_slice }
+
+with fake_net
+
+// `scenario` gets the client's socket, and the server's connection and session.
+fn while_traveling(scenario: fn(net.Conn, edit listener.Connection, edit Debugger)) {
+  :ok(server) = Net.listen("127.0.0.1", 8090) else panic("couldn't listen")
+  :ok(client) = Net.connect("127.0.0.1", 8090) else panic("couldn't connect")
+  :ok(accepted) = Net.accept(server) else panic("couldn't accept")
+  var connection = listener.wrap_outgoing(accepted.id(), 60s)
+  var debugger = loaded("call main a.c:1\n" + "line 2\n".repeat(5 * steps_per_slice))
+  expect ask(edit debugger, "continue") == "ok traveling"
+  scenario(client, edit connection, edit debugger)
+}
+
+test "a travel ends once its client has left, and what it sent has been taken in" {
+  // One read follows each slice, and takes in up to 4 KB.
+  (unfinished, slices) = each(("", 1), ("whe", 2), ("x".repeat(4097), 3))
+  while_traveling((client, edit connection, edit debugger) => {
+    _ = Net.write(client, unfinished)
+    Net.shutdown(client)
+    _ = tasks.sleep(1s)
+    expect next_action(edit connection, edit debugger) fails listener.EndReason.closed
+    expect debugger.step == slices * steps_per_slice
+  })
+}
+
+test "a travel ends with the slice in which it was canceled, as a shutdown" {
+  while_traveling((_, edit connection, edit debugger) => {
+    _ = tasks.within(0s, () => {
+      expect next_action(edit connection, edit debugger) fails listener.EndReason.draining
+    })
+
+    expect debugger.step == steps_per_slice
+  })
+}
