@@ -39,6 +39,21 @@ test "a stranger's line closes the connection" {
   })
 }
 
+test "a stranger's line closes the connection even if it can't be split into words" {
+  with_server(() => {
+    line = each(concat([[0xff, 0xfe]]), concat([[0, 1], "ping"]), concat([`{"id: 1}`]))
+    reply = write_bytes("a", concat([line, "\nwhere\n"]), 1s)
+    expect reply.bytes().starts_with("error unknown ") and reply.is_closed()
+  })
+}
+
+test "a mistyped request doesn't close the connection, even without a trace" {
+  with_server(() => {
+    expect send("a", "\tbreak\tcall \"f\nwhere\n")
+      == "error syntax a quote isn't closed\nat 0 depth 0\nok\n"
+  })
+}
+
 test "a mistake or a bad upload doesn't cost a programmer her session" {
   with_server(() => {
     expect send("a", "upload\ncall main a.c:1\nend\ngoto 1\n").ends_with("\nok\n")

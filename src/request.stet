@@ -50,7 +50,13 @@ const usages: List<Text> = [
 ]
 
 pub fn parse(line: [u8]) -> Request {
-  words = syntax.split_words(line)
+  words = syntax.split_words(line) catch refusal {
+    // Another protocol's bytes aren't a mistyped request.
+    name = (line.words().first() else []).utf8_lossy()
+    if usage_of(name) is none { refuse_with_usage(name) }
+    fail refusal
+  }
+
   match words {
     ["upload"] => :upload
     [name] if stride_named(name) is some(stride) => :move(stride, :forward)
@@ -87,10 +93,9 @@ fn count_at(words: [Str], index: Int) -> Int { parse_count(words.get(index) else
 
 fn name_in(usage: Str) -> Str { usage.cut(' ').0 }
 
-fn refuse_with_usage(name: Str) -> never {
-  if usages.first_where(usage => name_in(usage) == name) is some(usage) {
-    refuse(:syntax, "expected {usage}")
-  }
+fn usage_of(name: Str) -> Text? { usages.first_where(usage => name_in(usage) == name) }
 
+fn refuse_with_usage(name: Str) -> never {
+  if usage_of(name) is some(usage) { refuse(:syntax, "expected {usage}") }
   refuse(:unknown, "the requests are {usages.map(usage => name_in(usage)).join(", ")}")
 }
