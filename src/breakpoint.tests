@@ -45,6 +45,11 @@ expect stops("call f if n > 0") == [3]
 expect stops("change n if ::n == 5") == [10]
 expect stops("line a:11 if n == 5") == [12]
 
+test "files and functions match only as they're spelled, quotes included" {
+  site = each(`call "f"`, "call F", "call ma", `line "b":11`, "line ./b:11", "line B:11")
+  expect stops(site).is_empty()
+}
+
 test "a breakpoint cuts any move short, and is reported even where the move would have ended" {
   var debugger = loaded(run)
   _ = ask(edit debugger, "break line b:11")

@@ -159,6 +159,37 @@ test "half of a line that's too long doesn't hold up a travel, and no part of it
   })
 }
 
+test "a line can have 4,096 bytes and its ending, even in two parts during a travel" {
+  with_server(() => {
+    position = on_line_2(upload_long_trace("a"))
+    longest = "where".pad_start(4096)
+    expect send("a", "continue\n{longest}\r") == "ok traveling\n{position}stopped end\n"
+    expect send("a", "\n{longest}\n {longest}\n") == "{position}ok\n{position}ok\n{too_long}"
+  })
+}
+
+test "a client has a minute to finish a line, even one that it began during a travel" {
+  with_server(() => {
+    position = on_line_2(upload_long_trace("a"))
+    unfinished = each("whe", "x".repeat(9000))
+    expect send("a", "continue\n{unfinished}") == "ok traveling\n{position}stopped end\n"
+    wait(50s)
+    expect send("a", "") == ""
+    wait(20s)
+    expect send("a", "") == "bye idle\n"
+  })
+}
+
+test "an upload that's sent during a travel is refused, and so is each line of it" {
+  with_server(() => {
+    position = on_line_2(upload_long_trace("a"))
+    replies = send("a", "continue\nupload\ncall g b.c:1\nend\n").lines()
+    expect replies[..4].map(line => line.words().list()[..2].join(" ")).join(", ")
+      == "ok traveling, error traveling, error unknown, error unknown"
+    expect replies[4..].join("\n") == "{position}stopped end"
+  })
+}
+
 test "clients that travel at once don't affect each other" {
   with_server(() => {
     last_step = upload_long_trace("a")
@@ -187,6 +218,15 @@ test "clients that upload at once each get their own trace" {
     }))
 
     for n, reply in replies { expect reply.ends_with("stopped arrived\nok {n}\n") }
+  })
+}
+
+test "a client never sees another's breakpoints, watches or step, even after it has left" {
+  with_server(() => {
+    _ = send("a", "upload\ncall f a.c:1\nend\nbreak call f\nwatch x\ngoto 1\n")
+    if each(false, true) { scenarios.close("a") }
+    expect send("b", "where\nbreakpoints\nbreak call g\n")
+      == "at 0 depth 0\nok\nok 0 breakpoints\nok breakpoint 1\n"
   })
 }
 

@@ -18,3 +18,13 @@ test "any bytes are refused, or split into words that aren't empty" (bytes: List
   words = split_words(bytes) catch _ { return }
   expect words.all(word => not word.is_empty())
 }
+
+test "a name is shown as it was written" {
+  word = each("x", "::x", "_", "$1", "@a.b[0]", "größe", "名前", "nullable", "True")
+  expect "{parse_name(word)}" == word
+}
+
+test "a name can't look like a value or an expression" {
+  word = each("", "1x", ".x", "[0]", "true", "false", "null", "-x", "a:b", "f(x)", "::x y")
+  expect parse_name(each("", "::") + word) fails Refusal { code: :syntax, .. }
+}

@@ -82,7 +82,8 @@ fn browse_deepest_stack(edit client: Client) {
 
 fn add_slowest_breakpoints(edit client: Client) {
   condition = List.filled(64, "n < -1").join(" or ")
-  for _ in 0..255 { client.ask("break call f if {condition}", "ok breakpoint") }
+  client.send("break call f if {condition}\n".repeat(255))
+  for _ in 0..255 { client.receive("ok breakpoint") }
 }
 
 // With all these breakpoints, crossing the deepest stack would take many minutes.
