@@ -21,12 +21,17 @@ pub fn ask(edit debugger: Debugger, line: Str) -> Text {
   reply.lines().join(" | ")
 }
 
-// Makes a move, and returns the step where it stopped and the reason, as in "8 arrived".
-pub fn stop_after(edit debugger: Debugger, move: Str) -> Text {
+// Makes a move, and returns the lines of the notice that ends it, with " | " between them.
+pub fn notice_after(edit debugger: Debugger, move: Str) -> Text {
   expect ask(edit debugger, move) == "ok traveling"
   loop {
-    notice = session.travel_on(edit debugger) else continue
-    last_line = notice.lines().last() else panic("a notice isn't empty")
-    return "{debugger.step} {last_line.trim_prefix("stopped ")}"
+    if session.travel_on(edit debugger) is some(notice) { return notice.lines().join(" | ") }
   }
+}
+
+// Makes a move, and returns the step where it stopped and the reason, as in "8 arrived".
+pub fn stop_after(edit debugger: Debugger, move: Str) -> Text {
+  notice = notice_after(edit debugger, move)
+  reason = notice.cut_text(" | stopped ").1 else panic("a notice ends with a reason")
+  "{debugger.step} {reason}"
 }

@@ -1,51 +1,73 @@
 // Compares whole sessions with a plain model, which keeps a full copy of the stack and of every
 // variable at every step. It was written from the protocol, and shares no code with the server.
 import sim
-import ./helpers { ask, loaded, stop_after }
+import ./helpers { ask, loaded, notice_after }
 
 // With so few names, values and lines, they often coincide.
 type Word = x | y
 type Small = Int where 0 <= it <= 2
 
-type Happening =
-  | call(Word, argument: Small?)
-  | line(Small)
-  | set(Word, is_global: Bool, value: Small)
-  | leave
+// Values of the same kind are ordered by their rank.
+table Sample | spelling: Str | kind: Str | rank: Int {
+  zero       | "0"           | "number"  | 0
+  one        | "1"           | "number"  | 1
+  one_again  | "1.0"         | "number"  | 1
+  two        | "2"           | "number"  | 2
+  ten        | "1e1"         | "number"  | 10
+  numeral    | `"1"`         | "text"    | 0
+  ann        | `"ann"`       | "text"    | 1
+  bob        | `"bob"`       | "text"    | 2
+  yes        | "true"        | "true"    | 0
+  nothing    | "null"        | "null"    | 0
+}
 
-data Frame { id: Int, function: Word, line: Int, locals: Map<Word, Int> }
-data Snapshot { stack: List<Frame> = [], globals: Map<Word, Int> = Map(), event: Text = "" }
+// A name, with or without `::` before it.
+data Mention { word: Word, is_global: Bool }
+
+fn Mention.spelling(self) -> Text {
+  if @is_global { "::{@word}" } else { "{@word}" }
+}
+
+type Happening =
+  | call(Word, x: Sample?, y: Sample?)
+  | line(Small)
+  | set(Mention, Sample)
+  | leave(Sample?)
+
+data Frame { id: Int, function: Word, line: Int, locals: Map<Word, Sample> }
+data Snapshot { stack: List<Frame> = [], globals: Map<Word, Sample> = Map(), event: Text = "" }
 
 // Returns none for something that can't happen outside of a call.
 fn Snapshot.after(self, happening: Happening, id: Int) -> Snapshot? {
   var next = copy self
   match happening {
-    :call(function, argument) => {
+    :call(function, x, y) => {
       var frame = Frame { id, function, line: 0, locals: Map() }
       next.event = "call {function} {function}.c:0"
-      if argument is some(number) {
-        frame.locals[:x] = number
-        next.event.add(" x={number}")
+      for (name, argument) in [(Word.y, y), (Word.x, x)] {
+        value = argument else continue
+        frame.locals[name] = value
+        next.event.add(" {name}={value.spelling}")
       }
 
       next.stack.insert(0, frame)
     }
-    :set(name, true, number) => {
-      next.globals[name] = number
-      next.event = "set ::{name} {number}"
+    :set(name, value) if name.is_global => {
+      next.globals[name.word] = value
+      next.event = "set ::{name.word} {value.spelling}"
     }
     _ if @stack.is_empty() => return none
-    :set(name, false, number) => {
-      next.stack[0].locals[name] = number
-      next.event = "set {name} {number}"
+    :set(name, value) => {
+      next.stack[0].locals[name.word] = value
+      next.event = "set {name.word} {value.spelling}"
     }
     :line(line) => {
       next.stack[0].line = line
       next.event = "line {line}"
     }
-    :leave => {
+    :leave(answer) => {
       _ = next.stack.remove(0)
-      next.event = "return"
+      next.event = if answer is some(value) { "return {value.spelling}" } else { "return" }
     }
   }
 
@@ -53,37 +75,98 @@ fn Snapshot.after(self, happening: Happening, id: Int) -> Snapshot? {
 }
 
 // The id of the frame whose variable `name` means at a level of the stack, or none for a global.
-fn Snapshot.owner(self, name: Word, level: Int) -> Int? {
+fn Snapshot.owner(self, name: Mention, level: Int) -> Int? {
   frame = try @stack.get(level)
-  if frame.locals.has(name) { frame.id } else { none }
+  if frame.locals.has(name.word) and not name.is_global { frame.id } else { none }
 }
 
-fn Snapshot.value(self, name: Word, owner: Int?) -> Int? {
+fn Snapshot.value(self, name: Word, owner: Int?) -> Sample? {
   id = owner else return @globals.get(name)
   (try @stack.first_where(frame => frame.id == id)).locals.get(name)
 }
 
-fn Snapshot.visible(self, name: Word) -> Int? { @value(name, @owner(name, 0)) }
-
-fn shown(value: Int?) -> Text {
-  if value is some(number) { "{number}" } else { "unset" }
+fn Snapshot.visible(self, name: Mention, level: Int = 0) -> Sample? {
+  @value(name.word, @owner(name, level))
 }
+
+fn shown(value: Sample?) -> Text { value?.spelling else "unset" }
 
 fn Frame.source(self) -> Text { "{@function} {@function}.c:{@line}" }
 
-type Spot = line(file: Word, line: Small) | call(Word) | change(Word)
+type Term = variable(Mention) | constant(Sample)
 
-// The condition is that x is less than `x_below`.
-data Trap { spot: Spot, x_below: Small? }
+table Relation | symbol: Str {
+  same         | "=="
+  other        | "!="
+  below        | "<"
+  up_to        | "<="
+  above        | ">"
+  from         | ">="
+}
 
-fn Trap.request(self) -> Text {
-  spot: Text = match @spot {
-    :line(file, line) => "line {file}.c:{line}"
-    :call(function) => "call {function}"
-    :change(name) => "change {name}"
+// `is_or` says which word joins it to the check before it.
+data Check { is_or: Bool, left: Term, relation: Relation, right: Term }
+
+type Checks = List<Check> where it.size <= 3
+
+fn Term.spelling(self) -> Text {
+  match self {
+    :variable(name) => name.spelling()
+    :constant(value) => value.spelling
+  }
+}
+
+fn Snapshot.evaluate(self, term: Term) -> Sample? {
+  match term {
+    :variable(name) => @visible(name)
+    :constant(value) => value
+  }
+}
+
+fn Snapshot.passes(self, check: Check) -> Bool {
+  (some(left), some(right)) = (@evaluate(check.left), @evaluate(check.right)) else return false
+  if left.kind != right.kind { return check.relation is :other }
+  match check.relation {
+    :same => left.rank == right.rank
+    :other => left.rank != right.rank
+    :below => left.rank < right.rank
+    :up_to => left.rank <= right.rank
+    :above => left.rank > right.rank
+    :from => left.rank >= right.rank
+  }
+}
+
+fn Snapshot.satisfies(self, checks: [Check]) -> Bool {
+  var holds = true
+  for index, check in checks {
+    if index > 0 and check.is_or {
+      if holds { return true }
+      holds = true
+    }
+
+    holds = holds and @passes(check)
   }
 
-  if @x_below is some(bound) { "break {spot} if x < {bound}" } else { "break {spot}" }
+  holds
+}
+
+type Spot = line(file: Word, line: Small) | call(Word) | change(Mention)
+
+data Trap { spot: Spot, checks: Checks }
+
+fn Trap.spelling(self) -> Text {
+  var text: Text = match @spot {
+    :line(file, line) => "line {file}.c:{line}"
+    :call(function) => "call {function}"
+    :change(name) => "change {name.spelling()}"
+  }
+
+  for index, check in @checks {
+    text.add(if index == 0 { " if" } else if check.is_or { " or" } else { " and" })
+    text.add(" {check.left.spelling()} {check.relation.symbol} {check.right.spelling()}")
+  }
+
+  text
 }
 
 type Move = step | next | finish | run_on
@@ -106,7 +189,10 @@ fn Model.new(happenings: [Happening], traps: [Trap]) -> Model {
 
 fn Model.debugger(self) -> Debugger {
   var debugger = loaded(@run[1..].map(snapshot => snapshot.event).join("\n"))
-  for trap in @traps { expect ask(edit debugger, trap.request()).starts_with("ok ") }
+  for trap in @traps {
+    expect ask(edit debugger, "break {trap.spelling()}").starts_with("ok ")
+  }
+
   debugger
 }
 
@@ -120,11 +206,10 @@ fn Model.is_caught(self, trap: Trap, step: Int) -> Bool {
     :line(file, line) =>
       now.event.cut(' ').0 is "call" | "line" and now.stack[0].source() == "{file} {file}.c:{line}"
     :call(function) => now.event.starts_with("call {function} ")
-    :change(name) => @is_change(name, now.owner(name, 0), step)
+    :change(name) => @is_change(name.word, now.owner(name, 0), step)
   }
 
-  bound = trap.x_below else return is_there
-  is_there and now.visible(:x) is some(x) and x < bound
+  is_there and now.satisfies(trap.checks)
 }
 
 // Returns the step where a move ends, and why.
@@ -153,17 +238,25 @@ fn Model.travel(self, from: Int, move: Move, delta: Int) -> (Int, Text) {
   (step, if delta > 0 { "end" } else { "start" })
 }
 
-fn listing(variables: Map<Word, Int>) -> Text {
-  rows = variables.map((name, value) => "var {name} {value} | ")
+fn listing(variables: Map<Word, Sample>) -> Text {
+  rows = variables.map((name, value) => "var {name} {value.spelling} | ")
   "{rows.join("")}ok {rows.size} of {rows.size} variables"
 }
 
-fn Model.last_change(self, name: Word, level: Int, step: Int) -> Text {
-  owner = @run[step].owner(name, level)
+// The `at` and `event` rows.
+fn Model.position(self, step: Int) -> Text {
+  now = @run[step]
+  source: Text = if now.stack.first() is some(frame) { " in {frame.source()}" } else { "" }
+  event: Text = if step > 0 { " | event {now.event}" } else { "" }
+  "at {step} depth {now.stack.size}{source}{event}"
+}
+
+fn Model.last_change(self, mention: Mention, level: Int, step: Int) -> Text {
+  (name, owner) = (mention.word, @run[step].owner(mention, level))
   for earlier in reverse 0..step {
     if @is_change(name, owner, earlier) {
       (before, after) = (@run[earlier - 1].value(name, owner), @run[earlier].value(name, owner))
-      return "ok step {earlier} from {shown(before)} to {shown(after)}"
+      return "{@position(earlier)} | ok step {earlier} from {shown(before)} to {shown(after)}"
     }
   }
 
@@ -181,11 +274,18 @@ fn Model.expect_same_view(self, edit debugger: Debugger, step: Int) {
   expect ask(edit debugger, "stack") == "{frames}ok {now.stack.size} of {now.stack.size} frames"
   expect ask(edit debugger, "globals") == listing(now.globals)
   for level in 0..max(now.stack.size, 1) {
-    for name in Word.all {
-      value = now.value(name, now.owner(name, level))
-      expect ask(edit debugger, "print {name} {level}") == "ok {shown(value)}"
-      expect ask(edit debugger, "changed {name} {level}").ends_with(@last_change(name, level, step))
+    for word in Word.all {
+      for name in [Mention { word, is_global: false }, Mention { word, is_global: true }] {
+        asked = "{name.spelling()} {level}"
+        expect ask(edit debugger, "print {asked}") == "ok {shown(now.visible(name, level))}"
+        expect ask(edit debugger, "changed {asked}") == @last_change(name, level, step)
+      }
     }
+  }
+
+  beyond = max(now.stack.size, 1)
+  for query in ["locals", "print x", "changed ::y"] {
+    expect ask(edit debugger, "{query} {beyond}") == "error missing there's no frame {beyond}"
   }
 }
 
@@ -199,12 +299,13 @@ test "a wandering session stops where the model does, and shows what it does" (
 ) {
   model = Model.new(run, traps)
   var debugger = model.debugger(), step = Sim.below(model.run.size)
-  _ = ask(edit debugger, "goto {step}")
+  expect ask(edit debugger, "goto {step}") == "{model.position(step)} | ok"
   model.expect_same_view(edit debugger, step)
 
   for (move, is_back) in moves.first_items(12) {
     (stop, reason) = model.travel(step, move, if is_back { -1 } else { 1 })
-    expect stop_after(edit debugger, move.request(is_back)) == "{stop} {reason}"
+    expect notice_after(edit debugger, move.request(is_back))
+      == "{model.position(stop)} | stopped {reason}"
     step = stop
     model.expect_same_view(edit debugger, step)
   }
