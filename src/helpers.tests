@@ -4,10 +4,16 @@ import ./request
 import ./session
 import ./upload { Upload }
 
-pub fn loaded(trace: Str) -> Debugger {
-  var debugger = Debugger.new(), upload = Upload.new()
+// Returns the reply.
+pub fn send_trace(edit debugger: Debugger, trace: Str) -> Text {
+  var upload = Upload.new()
   for line in trace.lines() { upload.add_line(line) }
-  expect session.finish_upload(edit debugger, upload) == "ok {trace.lines().size} steps\n"
+  session.finish_upload(edit debugger, upload).trim_end()
+}
+
+pub fn loaded(trace: Str) -> Debugger {
+  var debugger = Debugger.new()
+  expect send_trace(edit debugger, trace) == "ok {trace.lines().size} steps"
   debugger
 }
 

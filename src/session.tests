@@ -1,7 +1,7 @@
 // Compares whole sessions with a plain model, which keeps a full copy of the stack and of every
 // variable at every step. It was written from the protocol, and shares no code with the server.
 import sim
-import ./helpers { ask, loaded, notice_after }
+import ./helpers { ask, loaded, notice_after, send_trace }
 
 // With so few names, values and lines, they often coincide.
 type Word = x | y
@@ -176,7 +176,8 @@ fn Move.request(self, is_back: Bool) -> Text {
   if is_back { "{word} back" } else { word }
 }
 
-data Model { run: List<Snapshot>, traps: List<Trap> }
+// A trap's id is its position, counting from 1. One that's deleted leaves a gap.
+data Model { run: List<Snapshot>, traps: List<Trap?>, watches: List<Mention> = [], step: Int = 0 }
 
 fn Model.new(happenings: [Happening], traps: [Trap]) -> Model {
   var run: List<Snapshot> = [Snapshot {}]
@@ -184,12 +185,14 @@ fn Model.new(happenings: [Happening], traps: [Trap]) -> Model {
     if run[run.size - 1].after(happening, run.size) is some(next) { run.push(next) }
   }
 
-  Model { run, traps: copy traps }
+  Model { run, traps: traps.map(trap => some(trap)) }
 }
 
+fn Model.trace(self) -> Text { @run[1..].map(snapshot => "{snapshot.event}\n").join("") }
+
 fn Model.debugger(self) -> Debugger {
-  var debugger = loaded(@run[1..].map(snapshot => snapshot.event).join("\n"))
-  for trap in @traps {
+  var debugger = loaded(@trace())
+  for trap in @traps.filter_map(kept => kept) {
     expect ask(edit debugger, "break {trap.spelling()}").starts_with("ok ")
   }
 
@@ -219,8 +222,8 @@ fn Model.travel(self, from: Int, move: Move, delta: Int) -> (Int, Text) {
   while @run.get(step + delta) is some(now) {
     step += delta
     var caught = ""
-    for index, trap in @traps {
-      if @is_caught(trap, step) { caught.add(" {index + 1}") }
+    for index, kept in @traps {
+      if kept is some(trap) and @is_caught(trap, step) { caught.add(" {index + 1}") }
     }
 
     if caught != "" { return (step, "breakpoint{caught}") }
@@ -309,6 +312,113 @@ test "a wandering session stops where the model does, and shows what it does" (
     step = stop
     model.expect_same_view(edit debugger, step)
   }
+}
+
+type Deed =
+  | travel(Move, is_back: Bool)
+  | interrupt_after(Move, is_back: Bool, steps: Small)
+  | jump(u8)
+  | add(Trap)
+  | delete(id: Small)
+  | watch(Mention)
+  | unwatch(Mention)
+  | upload(Run)
+  | spoiled_upload(Run)
+
+type Deeds = List<Deed> where it.size <= 30
+
+// The current position, and the watched variables.
+fn Model.stop_rows(self) -> Text {
+  rows = @watches.map(name => " | watch {name.spelling()} {shown(@run[@step].visible(name))}")
+  @position(@step) + rows.join("")
+}
+
+fn Model.breakpoint_rows(self) -> Text {
+  var rows = List<Text>()
+  for index, kept in @traps {
+    if kept is some(trap) { rows.push("breakpoint {index + 1} {trap.spelling()} | ") }
+  }
+
+  "{rows.join("")}ok {rows.size} breakpoints"
+}
+
+// Does the same in the model and in the debugger, and compares the replies.
+fn Model.perform(edit self, edit debugger: Debugger, deed: Deed) {
+  match deed {
+    :travel(move, is_back) => {
+      (stop, reason) = @travel(@step, move, if is_back { -1 } else { 1 })
+      @step = stop
+      expect notice_after(edit debugger, move.request(is_back))
+        == "{@stop_rows()} | stopped {reason}"
+    }
+    :interrupt_after(move, is_back, steps) => {
+      delta = if is_back { -1 } else { 1 }
+      if (@travel(@step, move, delta).0 - @step).abs() <= steps { return }
+      expect ask(edit debugger, move.request(is_back)) == "ok traveling"
+      expect debugger.advance(steps) is none
+      @step += steps * delta
+      expect ask(edit debugger, "interrupt") == "ok | {@stop_rows()} | stopped interrupted"
+    }
+    :jump(pick) => {
+      step = Int(pick) % (@run.size + 1)
+      reply = ask(edit debugger, "goto {step}")
+      if step < @run.size {
+        @step = step
+        expect reply == "{@stop_rows()} | ok"
+      } else {
+        expect reply == "error missing the last step is {step - 1}"
+      }
+    }
+    :add(trap) => {
+      @traps.push(trap)
+      expect ask(edit debugger, "break {trap.spelling()}") == "ok breakpoint {@traps.size}"
+    }
+    :delete(id) => {
+      reply = ask(edit debugger, "delete {id}")
+      if @traps.get(id - 1) is some(some(_)) {
+        @traps[id - 1] = none
+        expect reply == "ok"
+      } else {
+        expect reply == "error missing there's no breakpoint {id}"
+      }
+    }
+    :watch(name) => {
+      _ = @watches.push_unique(name)
+      expect ask(edit debugger, "watch {name.spelling()}") == "ok"
+    }
+    :unwatch(name) => {
+      reply = ask(edit debugger, "unwatch {name.spelling()}")
+      expect reply
+        == if @watches.has(name) { "ok" } else { "error missing {name.spelling()} isn't watched" }
+      @watches.retain(each => each != name)
+    }
+    :upload(run) => {
+      @run = Model.new(run, []).run
+      @step = 0
+      expect send_trace(edit debugger, @trace()) == "ok {@run.size - 1} steps"
+    }
+    :spoiled_upload(run) => {
+      other = Model.new(run, [])
+      expect send_trace(edit debugger, "{other.trace()}jump\n{other.trace()}")
+        .starts_with("error syntax line {other.run.size}: ")
+    }
+  }
+}
+
+test "a session that also changes its breakpoints, watches and trace agrees with the model" (
+  run: Run,
+  traps: Traps,
+  deeds: Deeds,
+) {
+  var model = Model.new(run, traps)
+  var debugger = model.debugger()
+  for deed in deeds {
+    model.perform(edit debugger, deed)
+    expect ask(edit debugger, "where") == "{model.stop_rows()} | ok"
+    expect ask(edit debugger, "breakpoints") == model.breakpoint_rows()
+  }
+
+  model.expect_same_view(edit debugger, model.step)
 }
 
 test "a move from any step stops at the same place, however it's sliced" (run: Run, traps: Traps) {
