@@ -45,6 +45,19 @@ pub fn respond(edit debugger: Debugger, request: Request) -> Action {
     if report.answer(debugger, query) returns text { succeeds and result == :reply(text) }
   }
 
+  // A jump or an interruption shows where she is now, and a new breakpoint is given its own id.
+  claim if succeeds and request is :go_to(_) {
+    result == :reply(report.answer(debugger, :position))
+  }
+
+  claim if succeeds and request is :interrupt {
+    result == :reply("ok\n{report.stop_notice(debugger, :interrupted)}")
+  }
+
+  claim if succeeds and request is :add_breakpoint(_) {
+    result == :reply("ok breakpoint {debugger.last_id}\n")
+  }
+
   // Nothing else starts a travel.
   claim if succeeds and request is not :move(_, _) { not debugger.is_traveling() }
 
