@@ -241,3 +241,13 @@ test "a shutdown doesn't wait for an idle client" {
     expect send("a", "") == "bye shutdown\n"
   })
 }
+
+test "a shutdown says goodbye to a client who is in the middle of a line or an upload" {
+  with_server(() => {
+    expect send("a", each("whe", "upload\ncall f a.c:1\n")) == ""
+    since = checkpoint()
+    send_sigterm()
+    expect since.exit_codes() == [0]
+    expect send("a", "") == "bye shutdown\n"
+  })
+}
