@@ -80,10 +80,7 @@ proof fn worth_of_join(front: [u8], back: [u8], places: Int) {
 
   claim worth(front + back, places) == worth(front, places) + worth(back, places - front.size)
 
-  if front.size > 0 {
-    prove (front + back)[1..] == front[1..] + back
-    worth_of_join(front[1..], back, places - 1)
-  }
+  if front.size > 0 { worth_of_join(front[1..], back, places - 1) }
 }
 
 proof fn worth_is_value(digits: [u8], power: Int) {
@@ -94,11 +91,8 @@ proof fn worth_is_value(digits: [u8], power: Int) {
 
   if digits.size > 0 {
     (front, back) = (digits[..digits.size - 1], digits[digits.size - 1..])
-    prove front + back == digits
     worth_of_join(front, back, digits.size + power)
     worth_is_value(front, power + 1)
-    prove Int(10).power(power + 1) == 10 * Int(10).power(power)
-    prove worth(back, power + 1) == digit_of(back[0]) * Int(10).power(power)
   }
 }
 
@@ -120,12 +114,7 @@ proof fn worth_is_bounded(digits: [u8], places: Int) {
     worth(digits, places) >= Int(10).power(places - 1)
   }
 
-  if digits.size > 0 {
-    worth_is_bounded(digits[1..], places - 1)
-    prove Int(10).power(places) == 10 * Int(10).power(places - 1)
-    scaling_keeps_order(digit_of(digits[0]), 10, Int(10).power(places - 1))
-    scaling_keeps_order(0, digit_of(digits[0]), Int(10).power(places - 1))
-  }
+  if digits.size > 0 { worth_is_bounded(digits[1..], places - 1) }
 }
 
 // Digits that sort later as a text are worth more, unless they only add zeros.
@@ -137,7 +126,6 @@ proof fn later_is_worth_more(earlier: [u8], later: [u8], places: Int) {
 
   claim worth(earlier, places) < worth(later, places)
 
-  worth_is_bounded(later, places)
   worth_is_bounded(later[1..], places - 1)
   if earlier.size == 0 {
     if later[0] == '0' { later_is_worth_more(earlier, later[1..], places - 1) }
@@ -161,12 +149,12 @@ proof fn form_keeps_value(form: Number, spelled: Reading, unit: Int) {
   end = start + form.digits.size
   places = digits.size + spelled.power - unit
   worth_is_value(digits, spelled.power - unit)
+
+  // The digits are some zeros, the form's own digits, and some more zeros.
   prove digits == digits[..start] + (form.digits.bytes + digits[end..])
   worth_of_join(digits[..start], form.digits.bytes + digits[end..], places)
-  worth_of_join(form.digits.bytes, digits[end..], places - start)
   zeros_are_worthless(digits[..start], places)
   zeros_are_worthless(digits[end..], places - end)
-  prove worth(digits, places) == form.magnitude(unit)
   worth_is_bounded(form.digits.bytes, places - start)
 }
 
@@ -183,7 +171,6 @@ proof fn nearer_zero_is_smaller(x: Number, y: Number, unit: Int) {
       later_is_worth_more(x.digits.bytes, y.digits.bytes, x_places)
     } else {
       worth_is_bounded(x.digits.bytes, x_places)
-      worth_is_bounded(y.digits.bytes, y_places)
       power_grows_with_exponent(10, x_places, y_places - 1)
     }
   }

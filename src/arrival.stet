@@ -44,16 +44,11 @@ proof fn arrives_rightly(debugger: Debugger, travel: Travel) {
   claim is_right_arrival(trace, travel, step)
   claim if is_over_call(trace, travel) { trace.places[step].frame == travel.frame }
 
-  first = travel.from + travel.direction.delta
-  last = step - travel.direction.delta
   if travel.stride is :over | :out {
     frames_tell_arrival(trace, debugger.breakpoints, travel, step)
     frames_rank_as_depths(trace, travel.from, step)
     stack_matches_replay(trace, travel.from)
     stack_matches_replay(trace, step)
-    stack_matches_replay(trace, last)
     if travel.frame != outside { stack_matches_replay(trace, travel.frame - 1) }
-  } else {
-    prove not travel.passes(first, step)
   }
 }

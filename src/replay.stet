@@ -122,8 +122,9 @@ proof fn leaves_only_to_caller(trace: Trace, from: Int, to: Int) {
     }
   } else {
     leaves_only_to_caller(trace, from, to - 1)
+
+    // The frame was open a step earlier, so only its own return can have closed it.
     prove is_open(trace, frame, to - 1)
-    prove follows(trace.places, to, trace.events[to - 1])
   }
 }
 
