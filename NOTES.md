@@ -4,6 +4,7 @@
 - **Does a watched variable stop the travel?** The spec names only breakpoints as stopping it, so a watch is just shown at each stop. To stop where a variable changes, there's a kind of breakpoint.
 - **Is the current step an "earlier step"?** We say no. On a step that changes `x`, asking what last changed `x` names the change before that one, so that asking again and again walks back through its history.
 - **Is writing the value that a variable already has a change?** We say no.
+- **Should `break change x` stop when the global `x` changes while a local `x` hides it?** We say no, since the name means the local there. `break change ::x` does stop.
 - **Should a trace outlive its connection?** The spec has one programmer and doesn't mention saving or sharing, so it doesn't.
 
 ## What must always hold
@@ -16,12 +17,13 @@
 
 ## Other rules
 - A connection may be silent for 8 hours once it has a trace, and otherwise for a minute. It also has a minute of silence in the middle of a line or an upload.
-- A line that isn't a request closes the connection if it has no trace yet, since the client may be speaking another protocol. With a trace, it's only refused.
+- A line that isn't a request closes the connection if it has no trace yet, since the client may be speaking another protocol. With a trace, it's only refused. So is a line that begins with a request's name, or that's too long.
 - Before any upload, a session has an empty trace, and can already set breakpoints and watches.
 - A bad upload is read to its `end`, and gets one error that names its first bad line. A blank line is bad, so that steps and lines have the same numbers.
 - An `upload` that's sent while traveling is refused at once, and each line after it is refused as a request.
 - A travel goes a few thousand steps, or fewer with breakpoints, between the requests that it reads. So a request that's sent right behind a short move is carried out after the stop. An `interrupt` that comes too late gets `error not_traveling`.
-- Closing the sending side during a travel ends the session, without a stop.
+- Part of a line never holds up a travel, however long it is.
+- Closing the sending side during a travel ends the session, without a stop. So does a shutdown, which sends `bye shutdown` at once.
 - Files and functions match only if they're spelled as in the trace, quotes included. A breakpoint or a watch that names something the trace never mentions is accepted.
 - A variable's first write, including an argument, is a change. So is a write of the same number in another spelling, such as 1.0 after 1, though the two are `==` in a condition.
 - A condition sees the values just after the step's event, in the frame that's running then.

@@ -101,11 +101,18 @@ Each request gets one reply, whose last line begins with `ok` or `error`. Parts 
 **Limits.** A line has up to 4,096 bytes. A trace has up to a million steps, a million arguments and 64 MiB. A session has up to 256 breakpoints of 64 comparisons each, and 256 watches. The largest traces load in a second or two, and take 130 to 500 MB each. Uploads are refused while the server is using over half of its memory, which you can set as in `STET_MEMORY=4G`.
 
 ## What's proved
-These hold for every trace, once its lines have been parsed:
-- The stack at a step, each variable's value, and which variables a frame has are what replaying the trace from its start would give. So they don't depend on how you arrived.
-- A travel never passes a breakpoint whose condition holds, in either direction, and stops for one only if it does hold. The stop names exactly those that were hit. How two values compare under each operator is only tested.
-- Stepping over a call, either way, never passes a step of the frame that it left from. Unless a breakpoint, an interruption or the end of the trace stops it, it ends in that very frame, however the calls recurse.
-- The step that's found as a variable's last change did change it, and no step between that one and the current one did. If none is found, there was none.
-- While traveling, every request but `interrupt` is refused, and `interrupt` ends the travel where it is. A refused request or upload changes nothing.
+These hold for every trace and every request, once their lines have been parsed. "A replay" is a plain run through the trace from its start (src/replay.stet).
+- **Stack and values.** The stack at a step, each variable's value, and which variables a frame has are what a replay gives. So they don't depend on how you arrived. The rows that `stack`, `locals` and `globals` make of them are only tested, as are the `at` and `event` rows.
+- **Names.** `print`, `changed` and each watch show the variable that the name means in the frame that was asked for. `print` and `changed` are refused only for a frame that isn't there, or while traveling. Every stop shows every watch, in order.
+- **Last change.** The step that `changed` names did change the variable, and no step between that one and the current one did. If it says `never`, there was none. The two values are those from just before and after that step.
+- **Breakpoints.** A travel never passes a breakpoint whose condition holds, in either direction, and stops for one only if it does hold. The stop has exactly those that were hit. Wording that as a `stopped` row is only tested.
+- **Conditions.** Each operator compares numbers as exact arithmetic does, however they're spelled, and texts by their bytes. Comparing two values can't fail. A number keeps its spelling when it's read. Which words are numbers, how a quoted text is read, and how a condition's words are grouped are only tested.
+- **Moves.** Unless a breakpoint, an interruption or either end of the trace stops it, `step` goes one step, `finish` goes to the nearest step in the caller, and `next` goes to the nearest in this call or its caller. The calls further out are as they were. A `next` over a call ends in the very frame that it left from, however the calls recurse.
+- **Traveling.** Every request but `interrupt` is refused, and `interrupt` ends the travel where it is. The input is looked at after every slice of travel. A slice always gets somewhere, and goes at most one step past 4,096 tests, counting each step, breakpoint and comparison. How long those take is only tested.
+- **Changes to a session.** `break`, `delete`, `watch` and `unwatch` add or remove just the one that they name, and no id is used again. A stopped session refuses them, and `goto`, only if what they name is missing or a limit has been reached. A refused request or upload changes nothing.
+- **Uploads.** An upload is read up to its first `end`. If it's accepted, the trace has the event of each line before that, in order, and no other, and the breakpoints and watches stay. A line is taken if it parses, can happen and is within the limits, unless the server is short of memory or has refused an earlier line. Which line an error names is only tested.
 
-The rest is only tested: parsing, the wording and paging of replies, where `step`, `finish` and a `next` that crosses no call arrive, watches, limits, and all that involves the network, including that an interruption is noticed promptly. Generated sessions are compared with a plain model, and test/run.stet runs the built server on the largest traces. Indexes and arithmetic are checked at run time, where a failure would end only that session.
+The claims about replies assume that the functions which word them return. Indexes and arithmetic are checked at run time, where a failure would end only that session.
+
+## What's only tested
+Besides what's named above: parsing, the wording and paging of replies, and the network, which includes timeouts, memory, shutdown, and keeping sessions apart. Generated sessions are compared with a plain model (src/session.tests). test/run.stet runs the built server on the largest traces, and interrupts, leaves and shuts down in the middle of a travel. Nothing tests `bye full`.
