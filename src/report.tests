@@ -122,6 +122,17 @@ test "the same number in another spelling is a change, though a condition calls 
   expect stop_after(edit debugger, "continue back") == "2 breakpoint 1"
 }
 
+// Python writes such escapes for a file name that isn't UTF-8, and JavaScript for a cut emoji.
+test "texts that differ only in half of a surrogate pair are different" {
+  var debugger =
+    loaded([`call f a:1 path="\udc80.txt"`, `set path "\udc81.txt"`, "line 2"].join("\n"))
+  _ = ask(edit debugger, "goto 3")
+  expect ask(edit debugger, "changed path").ends_with(`ok step 2 from "\udc80.txt" to "\udc81.txt"`)
+
+  _ = ask(edit debugger, `break line a:1 if path != "\udc81.txt"`)
+  expect stop_after(edit debugger, "continue back") == "1 breakpoint 1"
+}
+
 test "asking again from each answer walks back through a variable's changes" {
   var debugger = loaded(rewrites)
   for (step, answer) in [(7, "step 2 from 2 to 3"), (2, "step 1 from unset to 2"), (1, "never")] {
