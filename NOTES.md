@@ -26,6 +26,7 @@
 - Closing the sending side during a travel ends the session, without a stop. So does a shutdown, which sends `bye shutdown` at once.
 - Files and functions match only if they're spelled as in the trace, quotes included. A breakpoint or a watch that names something the trace never mentions is accepted.
 - A variable's first write, including an argument, is a change. So is a write of the same number in another spelling, such as 1.0 after 1, though the two are `==` in a condition.
+- A text is the same value however it's escaped. Half of a surrogate pair, such as `\udc80`, is kept, is shown as an escape, and sorts by its number among the characters.
 - A condition sees the values just after the step's event, in the frame that's running then.
 - A name can't begin with a digit, `.` or `[`, or be `true`, `false` or `null`. Any character outside ASCII counts as a letter.
 - Breakpoint ids aren't used again within a session.

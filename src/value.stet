@@ -1,10 +1,10 @@
 // What a variable can hold, which is written as in JSON.
-import json
 import ./number
+import ./quoted { Quoted }
 import ./refusal { refuse }
 
 // A number is kept as it was spelled, so that it's shown as it was recorded.
-pub type Value = number(Spelling) | text(Text) | boolean(Bool) | null
+pub type Value = number(Spelling) | text(Quoted) | boolean(Bool) | null
 
 pub type Spelling = Text where number.parse(it) is not none
 
@@ -17,7 +17,7 @@ pub fn try_parse(word: Str) -> Value? {
     "null" => :null
     "true" => :boolean(true)
     "false" => :boolean(false)
-    _ if word.starts_with(`"`) => :text(try json.try_decode<Text>(word))
+    _ if word.starts_with(`"`) => :text(try quoted.parse(word))
     _ if number.parse(word) is not none => :number(word)
     else => none
   }
@@ -31,7 +31,7 @@ pub Value is Shown {
   fn text(self) -> Text {
     match self {
       :number(spelling) => spelling
-      :text(text) => json.quote(text)
+      :text(text) => "{text}"
       :boolean(truth) => "{truth}"
       :null => "null"
     }
@@ -55,7 +55,9 @@ pub fn compare(left: Value, right: Value) -> Order {
       proof number.compares_exactly(x, a.bytes, y, b.bytes)
       if x == y { :equal } else if x.is_less_than(y) { :less } else { :greater }
     }
-    (:text(a), :text(b)) => if a == b { :equal } else if a < b { :less } else { :greater }
+    (:text(a), :text(b)) => {
+      if a == b { :equal } else if a.bytes < b.bytes { :less } else { :greater }
+    }
     else => if left == right { :equal } else { :different }
   }
 }

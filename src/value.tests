@@ -1,3 +1,5 @@
+import json
+
 test "a value is shown as it was written" {
   word =
     each("null", "true", "false", "-1.50e3", "1.0", "-0", "007", "1E+02", `""`, `"a \"b\" é\n"`)
@@ -5,9 +7,9 @@ test "a value is shown as it was written" {
 }
 
 test "any text is shown on one line, and reads back" (text: Text) {
-  shown = "{Value.text(text)}"
+  shown = "{parse(json.quote(text))}"
   expect shown.bytes.all(byte => byte >= ' ')
-  expect parse(shown) == :text(text)
+  expect parse(shown) is :text(held) and held.bytes == text.bytes
 }
 
 // A JSON text is any list of UTF-16 units. These are the edges of each kind, and what escapes are
@@ -79,7 +81,11 @@ test "any JSON text is one value however it's spelled, and is shown as that valu
 
 test "other words aren't values" {
   expect try_parse(each("", "None", "[1]", `"a"b`, `"a""b"`, `"\q"`)) is none
+  expect try_parse(each(`"\ud800`, `"\ud800\"`, `"\ud800""b"`, `"\q\ud800"`, `"\ud800\u12"`))
+    is none
 }
+
+expect "{parse(`"\\ud800\ud83d\ude00\uD83D\\\ud83d"`)}" == `"\\ud800😀\ud83d\\\ud83d"`
 
 expect compare(parse("9"), parse("10")) == :less
 expect compare(parse("1.0"), parse("1")) == :equal
