@@ -100,6 +100,14 @@ fn interrupt_slowest_travel(edit client: Client, edit other: Client) {
   client.ask("print n", "ok ")
 }
 
+// She sends all of the upload before she reads, so a reply to each line would block both sides.
+fn upload_while_traveling(edit client: Client) {
+  client.ask("continue", "ok traveling")
+  client.ask("upload\n{runaway_recursion()}end", "error traveling")
+  client.ask("interrupt", "ok")
+  client.receive("stopped interrupted")
+}
+
 // This trace has as many steps as a trace can, and nearly as many bytes.
 fn browse_most_variables(edit client: Client) {
   padding = "x".repeat(44)
@@ -173,6 +181,7 @@ fn main() {
     browse_most_variables(edit other)
     browse_deepest_stack(edit client)
     interrupt_slowest_travel(edit client, edit other)
+    upload_while_traveling(edit client)
   })
 
   with_server(port, "300M", () => {
