@@ -180,13 +180,64 @@ test "a client has a minute to finish a line, even one that it began during a tr
   })
 }
 
-test "an upload that's sent during a travel is refused, and so is each line of it" {
+// What a file that's uploaded may have in it.
+table Content | line: Str {
+  call        | "call g b.c:1 x=1"
+  indented    | "  line 2"
+  write       | `set ::x "end"`
+  leave       | "return"
+  blank       | ""
+  prose       | "Traceback (most recent call last):"
+  unclosed    | `set x "`
+}
+
+type Piece = content(Content) | overlong
+type Pieces = List<Piece> where it.size <= 20
+
+fn body_of(pieces: [Piece]) -> Text {
+  lines = pieces.map(piece => match piece {
+    :content(content) => "{content.line}\n"
+    :overlong => "{"x".repeat(9000)}\n"
+  })
+
+  lines.join("")
+}
+
+// Each way for an upload to be refused, and how its reply begins.
+const refused_uploads: List<(Text, Text)> = [
+  ("continue\nupload\n", "error traveling "),
+  ("upload trace.txt\n", "error syntax "),
+  ("upload \"trace.txt\n", "error syntax "),
+  ("upload\njump\n", "error syntax line 1: "),
+]
+
+test "a refused upload gets one reply, whatever is in it, and the session goes on" (
+  pieces: Pieces,
+) {
   with_server(() => {
-    position = on_line_2(upload_long_trace("a"))
-    replies = send("a", "continue\nupload\ncall g b.c:1\nend\n").lines()
-    expect replies[..4].map(line => line.words().list()[..2].join(" ")).join(", ")
-      == "ok traveling, error traveling, error unknown, error unknown"
-    expect replies[4..].join("\n") == "{position}stopped end"
+    last_step = upload_long_trace("a")
+    for (start, refusal) in refused_uploads {
+      _ = send("a", "goto 2\n")
+      reply = send("a", "{start}{body_of(pieces)}end\n")
+      is_travel = start.starts_with("continue")
+      position = on_line_2(if is_travel { last_step } else { 2 })
+      (error, rest) = reply.trim_prefix("ok traveling\n").cut('\n')
+      expect error.starts_with(refusal)
+      expect rest == if is_travel { "{position}stopped end\n" } else { "" }
+      expect send("a", "line 2\n").starts_with("error unknown ")
+      expect send("a", "where\n") == "{position}ok\n"
+    }
+  })
+}
+
+test "someone who is refused an upload can go on without sending its end" {
+  with_server(() => {
+    _ = upload_long_trace("a")
+    expect send("a", "continue\nupload\ncall g b.c:1\ninterrupt\n")
+      .ends_with("stops\nok\n{on_line_2(2 * steps_per_slice)}stopped interrupted\n")
+    expect send("a", "upload trace.txt\ngoto\n")
+      == "error syntax expected upload\nerror syntax expected goto STEP\n"
+    expect send("a", "wher\n").starts_with("error unknown ")
   })
 }
 
