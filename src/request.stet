@@ -52,8 +52,7 @@ const usages: List<Text> = [
 pub fn parse(line: [u8]) -> Request {
   words = syntax.split_words(line) catch refusal {
     // Another protocol's bytes aren't a mistyped request.
-    name = (line.words().first() else []).utf8_lossy()
-    if usage_of(name) is none { refuse_with_usage(name) }
+    if name_at_start(line) is none { refuse_as_unknown() }
     fail refusal
   }
 
@@ -80,6 +79,12 @@ pub fn parse(line: [u8]) -> Request {
   }
 }
 
+// The name of the request that a line begins with, whether or not the rest of it is right.
+pub fn name_at_start(line: [u8]) -> Text? {
+  name = try (try line.words().first()).utf8()
+  if usage_of(name) is none { none } else { name }
+}
+
 table stride_named(name: Str) -> Stride? {
   "step"     => :into
   "next"     => :over
@@ -97,5 +102,9 @@ fn usage_of(name: Str) -> Text? { usages.first_where(usage => name_in(usage) == 
 
 fn refuse_with_usage(name: Str) -> never {
   if usage_of(name) is some(usage) { refuse(:syntax, "expected {usage}") }
+  refuse_as_unknown()
+}
+
+fn refuse_as_unknown() -> never {
   refuse(:unknown, "the requests are {usages.map(usage => name_in(usage)).join(", ")}")
 }

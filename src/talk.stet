@@ -28,9 +28,9 @@ pub const options: listener.Options = listener.Options {
 }
 
 pub fn handle_connection(edit connection: listener.Connection) {
-  var debugger = Debugger.new()
+  var debugger = Debugger.new(), is_in_upload = false
   loop {
-    action = next_action(edit connection, edit debugger) catch Refusal(refusal) {
+    action = next_action(edit connection, edit debugger, edit is_in_upload) catch Refusal(refusal) {
       connection.send(refusal.line())
 
       // A client that hasn't uploaded anything may be speaking some other protocol.
@@ -39,18 +39,25 @@ pub fn handle_connection(edit connection: listener.Connection) {
     }
 
     match action {
-      :reply(text) => connection.send(text)
-      :read_upload => {
+      none => {}
+      some(:reply(text)) => connection.send(text)
+      some(:read_upload) => {
         connection.send(session.finish_upload(edit debugger, read_upload(edit connection)))
+        is_in_upload = false
         if debugger.has_trace() { connection.idle_timeout = thinking_time }
       }
-      :close => return connection.send("ok bye\n")
+      some(:close) => return connection.send("ok bye\n")
     }
   }
 }
 
-// Waits for a request and carries it out, or returns a notice if a travel stops first.
-fn next_action(edit connection: listener.Connection, edit debugger: Debugger) -> Action {
+// Waits for a request and carries it out, or returns a notice if a travel stops first. It returns
+// none if only lines of a refused upload came.
+fn next_action(
+  edit connection: listener.Connection,
+  edit debugger: Debugger,
+  edit is_in_upload: Bool,
+) -> Action? {
   // **Between slices,** the input is always looked at, and no slice follows a whole request.
   claim before session.travel_on(_) {
     has_whole_line.calls.size == session.travel_on.calls.size
@@ -67,7 +74,26 @@ fn next_action(edit connection: listener.Connection, edit debugger: Debugger) ->
     if has_whole_line(edit connection) { break }
   }
 
-  session.respond(edit debugger, request.parse(read_line(edit connection)))
+  line = if is_in_upload {
+    try skip_refused_upload(edit connection, edit is_in_upload)
+  } else {
+    read_line(edit connection)
+  }
+
+  is_in_upload = request.name_at_start(line) == "upload"
+  session.respond(edit debugger, request.parse(line))
+}
+
+// Drops the lines of a refused upload that have arrived. A reply to each would block a client who
+// sends them all before she reads. But she may never send the `end`, so a request ends it too, and
+// is returned.
+fn skip_refused_upload(edit connection: listener.Connection, edit is_in_upload: Bool) -> List<u8>? {
+  loop {
+    line = read_line(edit connection) catch Refusal(_) { return none }
+    if request.name_at_start(line) is not none { return line }
+    is_in_upload = line.trim() != "end"
+    if not is_in_upload or not connection.buffered().has('\n') { return none }
+  }
 }
 
 // Takes in what has arrived, without waiting for more.

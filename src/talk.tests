@@ -17,6 +17,11 @@ fn while_traveling(scenario: fn(net.Conn, edit listener.Connection, edit Debugge
   scenario(client, edit connection, edit debugger)
 }
 
+fn travel(edit connection: listener.Connection, edit debugger: Debugger) {
+  var is_in_upload = false
+  _ = next_action(edit connection, edit debugger, edit is_in_upload)
+}
+
 test "a travel ends once its client has left, and what it sent has been taken in" {
   // One read follows each slice, and takes in up to 4 KB.
   (unfinished, slices) = each(("", 1), ("whe", 2), ("x".repeat(4097), 3))
@@ -24,7 +29,7 @@ test "a travel ends once its client has left, and what it sent has been taken in
     _ = Net.write(client, unfinished)
     Net.shutdown(client)
     _ = tasks.sleep(1s)
-    expect next_action(edit connection, edit debugger) fails listener.EndReason.closed
+    expect travel(edit connection, edit debugger) fails listener.EndReason.closed
     expect debugger.step == slices * steps_per_slice
   })
 }
@@ -32,7 +37,7 @@ test "a travel ends once its client has left, and what it sent has been taken in
 test "a travel ends with the slice in which it was canceled, as a shutdown" {
   while_traveling((_, edit connection, edit debugger) => {
     _ = tasks.within(0s, () => {
-      expect next_action(edit connection, edit debugger) fails listener.EndReason.draining
+      expect travel(edit connection, edit debugger) fails listener.EndReason.draining
     })
 
     expect debugger.step == steps_per_slice
