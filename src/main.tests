@@ -68,6 +68,14 @@ test "a mistake or a bad upload doesn't cost a programmer her session" {
   })
 }
 
+test "a mistake doesn't cost her the breakpoints after she has uploaded an empty trace" {
+  with_server(() => {
+    _ = send("a", "upload\ncall main a.c:1\nend\nbreak call main\nupload\nend\n")
+    expect send("a", "wher\nbreakpoints\n")
+      .ends_with("\nbreakpoint 1 call main\nok 1 breakpoints\n")
+  })
+}
+
 test "a new trace starts at step 0, and keeps the breakpoints" {
   with_server(() => {
     _ = send("a", "upload\ncall f a.c:1\nline 2\nend\nbreak call g\ngoto 2\n")
