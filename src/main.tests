@@ -119,6 +119,19 @@ test "only a client with a trace may think for hours, and not in the middle of a
   })
 }
 
+test "whatever she uploads after her first trace, a client is never a stranger again" {
+  bodies = ["call main a.c:1\n", "", "jump\n"]
+  uploads = [each(bodies), each(bodies), each(bodies)]
+  is_known = uploads.has(bodies[0])
+  is_mistaken = each(false, true)
+  with_server(() => {
+    expect send("a", "watch x\n") == "ok\n"
+    for body in uploads { _ = send("a", "upload\n{body}end\n") }
+    if is_mistaken { _ = send("a", "wher\n") } else { wait(2m) }
+    expect (send("a", "unwatch x\n") == "ok\n") == is_known
+  })
+}
+
 // Uploads a trace that takes a few slices to cross, and returns its last step.
 fn upload_long_trace(connection: Str) -> Int {
   lines = "line 2\n".repeat(3 * steps_per_slice)
