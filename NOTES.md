@@ -18,7 +18,7 @@
 ## Other rules
 - A connection may be silent for 8 hours once it has a trace, and otherwise for a minute. It also has a minute of silence in the middle of a line or an upload.
 - A line that isn't a request closes the connection if it has no trace yet, since the client may be speaking another protocol. With a trace, it's only refused. So is a line that begins with a request's name, or that's too long.
-- Before any upload, a session has an empty trace, and can already set breakpoints and watches.
+- Before any upload, a session has an empty trace, and can already set breakpoints and watches. For the two rules above, it has a trace from its first accepted upload that isn't empty, whatever it uploads later.
 - A bad upload is read to its `end`, and gets one error that names its first bad line. A blank line is bad, so that steps and lines have the same numbers.
 - An `upload` that's mistyped, or sent while traveling, is refused at once. The lines after it are dropped without a reply, up to its `end` or the next line that begins with a request's name.
 - A travel goes a few thousand steps, or fewer with breakpoints, between the requests that it reads. So a request that's sent right behind a short move is carried out after the stop. An `interrupt` that comes too late gets `error not_traveling`.

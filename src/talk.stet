@@ -28,13 +28,13 @@ pub const options: listener.Options = listener.Options {
 }
 
 pub fn handle_connection(edit connection: listener.Connection) {
-  var debugger = Debugger.new(), is_in_upload = false
+  var debugger = Debugger.new(), has_had_trace = false, is_in_upload = false
   loop {
     action = next_action(edit connection, edit debugger, edit is_in_upload) catch Refusal(refusal) {
       connection.send(refusal.line())
 
       // A client that hasn't uploaded anything may be speaking some other protocol.
-      if refusal.code is :unknown and not debugger.has_trace() { return }
+      if refusal.code is :unknown and not has_had_trace { return }
       continue
     }
 
@@ -44,7 +44,8 @@ pub fn handle_connection(edit connection: listener.Connection) {
       some(:read_upload) => {
         connection.send(session.finish_upload(edit debugger, read_upload(edit connection)))
         is_in_upload = false
-        if debugger.has_trace() { connection.idle_timeout = thinking_time }
+        has_had_trace = has_had_trace or debugger.has_trace()
+        if has_had_trace { connection.idle_timeout = thinking_time }
       }
       some(:close) => return connection.send("ok bye\n")
     }
