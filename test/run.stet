@@ -28,14 +28,17 @@ fn Client.new(port: net.Port) -> Client {
   Client { socket, connection }
 }
 
-// Reads a reply or a notice, whose last line has to begin with `expected`.
-fn Client.receive(edit self, expected: Str) {
+// Reads a reply or a notice, and returns its last line.
+fn Client.last_line(edit self) -> Text {
   loop {
     line = @connection.read_line(8192).utf8_lossy() catch e { panic("no reply: {e}") }
-    if line.cut(' ').0 is not "ok" | "error" | "stopped" | "bye" { continue }
-    if not line.starts_with(expected) { panic("expected `{expected}`, but got `{line}`") }
-    return
+    if line.cut(' ').0 is "ok" | "error" | "stopped" | "bye" { return line }
   }
+}
+
+fn Client.receive(edit self, expected: Str) {
+  line = @last_line()
+  if not line.starts_with(expected) { panic("expected `{expected}`, but got `{line}`") }
 }
 
 // The server has to close the connection, without a reset and with nothing more to say.
@@ -127,6 +130,39 @@ fn survive_short_memory(edit client: Client) {
   client.ask("upload\ncall main a.c:1\nreturn\nend", "ok 2 steps")
 }
 
+// Connects and sets the largest breakpoints and watches, or returns none if the server is full.
+fn hoarder(port: net.Port) -> Client? {
+  var client = Client.new(port)
+  client.send("breakpoints\n")
+  if client.last_line() == "bye full" { return none }
+
+  condition = List.filled(64, "{"a".repeat(27)} == {"b".repeat(27)}").join(" or ")
+  for n in 0..256 {
+    client.ask("break call f if {condition}", "ok breakpoint")
+    client.ask("watch {"v".repeat(4000)}{n}", "ok")
+  }
+
+  client
+}
+
+// Her trace takes nearly all the memory that traces may have, and then the others take all they
+// can.
+fn survive_crowd(port: net.Port) {
+  var client = Client.new(port), crowd = List<Client>()
+  trace = runaway_recursion()
+  client.send("upload\n{trace}end\n")
+  steps = client.last_line().trim_prefix("error full line ").cut(':').0.to_int()
+    else panic("the upload wasn't refused")
+  kept = steps * 9 / 10
+  client.ask("upload\n{trace.lines()[..kept].join("\n")}\nend", "ok {kept} steps")
+  client.ask("goto {kept}", "ok")
+
+  while hoarder(port) is some(next) { crowd.push(next) }
+  if crowd.size < 4 { panic("only {crowd.size} others were let in") }
+  for edit other in crowd { other.ask("where", "ok") }
+  client.ask("stack", "ok 100 of {kept} frames")
+}
+
 // Connects, and starts a travel that would take minutes.
 fn traveler(port: net.Port) -> Client {
   var client = Client.new(port)
@@ -194,5 +230,6 @@ fn main() {
     flood_while_traveling(port)
   })
 
+  with_server(port, "300M", () => survive_crowd(port))
   shut_down_while_traveling(port)
 }
