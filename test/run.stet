@@ -130,7 +130,11 @@ fn survive_short_memory(edit client: Client) {
   client.ask("upload\ncall main a.c:1\nreturn\nend", "ok 2 steps")
 }
 
-// Connects and sets the largest breakpoints and watches, or returns none if the server is full.
+// Of a megabyte each. That's more than the sockets hold, so the server is left with one.
+const unread_replies = 16
+
+// Connects, and makes the server hold all that it can without a trace: the largest breakpoints and
+// watches, and a reply that isn't read. Returns none if the server is full.
 fn hoarder(port: net.Port) -> Client? {
   var client = Client.new(port)
   client.send("breakpoints\n")
@@ -142,12 +146,13 @@ fn hoarder(port: net.Port) -> Client? {
     client.ask("watch {"v".repeat(4000)}{n}", "ok")
   }
 
+  client.send("breakpoints\n".repeat(unread_replies))
   client
 }
 
 // Her trace takes nearly all the memory that traces may have, and then the others take all they
 // can.
-fn survive_crowd(port: net.Port) {
+fn survive_crowd(port: net.Port, sessions: Int) {
   var client = Client.new(port), crowd = List<Client>()
   trace = runaway_recursion()
   client.send("upload\n{trace}end\n")
@@ -158,9 +163,11 @@ fn survive_crowd(port: net.Port) {
   client.ask("goto {kept}", "ok")
 
   while hoarder(port) is some(next) { crowd.push(next) }
-  if crowd.size < 4 { panic("only {crowd.size} others were let in") }
-  for edit other in crowd { other.ask("where", "ok") }
+  if crowd.size + 1 < sessions { panic("only {crowd.size} others were let in") }
   client.ask("stack", "ok 100 of {kept} frames")
+  for edit other in crowd {
+    for _ in 0..unread_replies { other.receive("ok 256 breakpoints") }
+  }
 }
 
 // Connects, and starts a travel that would take minutes.
@@ -230,6 +237,9 @@ fn main() {
     flood_while_traveling(port)
   })
 
-  with_server(port, "300M", () => survive_crowd(port))
+  for (memory, sessions) in [("200M", 3), ("400M", 6)] {
+    with_server(port, memory, () => survive_crowd(port, sessions))
+  }
+
   shut_down_while_traveling(port)
 }
