@@ -98,7 +98,7 @@ Each request gets one reply, whose last line begins with `ok` or `error`. Parts 
 
 **Errors** are `error CODE MESSAGE`, and change nothing. The code is `unknown` (not a request), `syntax`, `bad_trace` (an event that can't happen), `missing` (no such step, frame, breakpoint or watch), `limit`, `full` (the server is short of memory), `traveling` or `not_traveling`. When the server ends a session, it sends `bye idle`, `bye full` or `bye shutdown`.
 
-**Limits.** A line has up to 4,096 bytes. A trace has up to a million steps, a million arguments and 64 MiB. A session has up to 256 breakpoints of 64 comparisons each, and 256 watches. The largest traces load in a second or two, and take 130 to 500 MB each. Uploads are refused while the server is using over half of its memory, which you can set as in `STET_MEMORY=4G`.
+**Limits.** A line has up to 4,096 bytes. A trace has up to a million steps, a million arguments and 64 MiB. A session has up to 256 breakpoints of 64 comparisons each, and 256 watches. The largest traces load in a second or two, and take 130 to 500 MB each. Uploads are refused while the server is using over half of its memory, which you can set as in `STET_MEMORY=4G`. There's room for a session for each 64 MB of it, and a further client gets `bye full`.
 
 ## What's proved
 These hold for every trace and every request, once their lines have been parsed. "A replay" is a plain run through the trace from its start (src/replay.stet).
@@ -115,4 +115,4 @@ These hold for every trace and every request, once their lines have been parsed.
 The claims about replies assume that the functions which word them return. Indexes and arithmetic are checked at run time, where a failure would end only that session.
 
 ## What's only tested
-Besides what's named above: parsing, the wording and paging of replies, and the network, which includes timeouts, memory, shutdown, and keeping sessions apart. Generated sessions are compared with a plain model (src/session.tests). test/run.stet runs the built server on the largest traces, and interrupts, leaves and shuts down in the middle of a travel. Nothing tests `bye full`.
+Besides what's named above: parsing, the wording and paging of replies, and the network, which includes timeouts, memory, shutdown, and keeping sessions apart. Generated sessions are compared with a plain model (src/session.tests). test/run.stet runs the built server on the largest traces, fills it with clients, and interrupts, leaves and shuts down in the middle of a travel.

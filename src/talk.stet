@@ -20,11 +20,17 @@ const thinking_time = 8h
 
 const never_woken = tasks.Notify.new()
 
+// The most that a session holds besides its trace, in breakpoints, watches and an unread reply.
+const session_memory = 8 << 20
+
+// The listener would fill half of the memory with sessions. But traces may take half already, and
+// the runtime ends sessions at about two thirds. So each counts four times, and they take an
+// eighth.
 pub const options: listener.Options = listener.Options {
   read_timeout: 60s,
   shutdown_timeout: 4s,
   files_per_connection: 0,
-  memory_per_connection: 8 << 20,  // A modest trace. Large ones are admitted by is_memory_short.
+  memory_per_connection: 4 * session_memory,
 }
 
 pub fn handle_connection(edit connection: listener.Connection) {
