@@ -58,8 +58,13 @@ pub fn respond(edit debugger: Debugger, request: Request) -> Action {
     result == :reply("ok breakpoint {debugger.last_id}\n")
   }
 
-  // Nothing else starts a travel.
+  // Only a move starts a travel.
   claim if succeeds and request is not :move(_, _) { not debugger.is_traveling() }
+
+  // Only `quit` ends the session, and only `upload` has the next lines taken for a trace.
+  claim if succeeds {
+    (result is :close) == (request is :quit) and (result is :read_upload) == (request is :upload)
+  }
 
   // **Breakpoints and watches.** A request adds or removes just the one that it names.
   claim if succeeds { has_right_breakpoints(old debugger, request, debugger) }

@@ -26,6 +26,13 @@ pub fn Upload.add_line(edit self, line: [u8]) {
     event.parse_line(line) returns next and @trace.events == old @trace.events + [next]
   }
 
+  // It counts toward the limits once, so that it can't get a later line refused too soon.
+  claim if not @is_refused() and event.parse_line(line) returns next {
+    @bytes == old @bytes + line.size + 1 and @arguments == old @arguments + argument_count(next)
+  }
+
+  claim @limits == old @limits
+
   if not @is_refused() {
     @append(line) catch refusal { @abandon(refusal) }
   }
@@ -36,8 +43,11 @@ spec fn Upload.can_take(self, line: [u8]) -> Bool {
     and @trace.can_happen(next)
     and @bytes + line.size + 1 <= @limits.bytes
     and @trace.events.size + 1 <= @limits.steps
-    and @arguments + (if next is :call(call) { call.arguments.size } else { 0 })
-      <= @limits.arguments
+    and @arguments + argument_count(next) <= @limits.arguments
+}
+
+spec fn argument_count(next: event.Event) -> Int {
+  if next is :call(call) { call.arguments.size } else { 0 }
 }
 
 fn Upload.append(edit self, line: [u8]) {
