@@ -5,6 +5,9 @@
 - **Is the current step an "earlier step"?** We say no. On a step that changes `x`, asking what last changed `x` names the change before that one, so that asking again and again walks back through its history.
 - **Is writing the value that a variable already has a change?** We say no.
 - **Should `break change x` stop when the global `x` changes while a local `x` hides it?** We say no, since the name means the local there. `break change ::x` does stop.
+- **Should a travel go on after its client has closed the sending side?** We say no, since that looks the same as leaving, and a travel can take minutes. But a script that's piped in gets the stop of a short travel, and no stop or error for a long one. It has to wait for `stopped` before it sends more or closes.
+- **Should a stall in the middle of an upload end the session?** It does after a minute, so a recorder that pauses costs her the old trace and the breakpoints too. We could give her the 8 hours, and hold the half-read trace for that long.
+- **Is a session for each 64 MB of memory enough?** That keeps room for every session's largest breakpoints and watches. We could let in more if those limits were lower.
 - **Should a trace outlive its connection?** The spec has one programmer and doesn't mention saving or sharing, so it doesn't.
 
 ## What must always hold
@@ -22,10 +25,12 @@
 - A bad upload is read to its `end`, and gets one error that names its first bad line. A blank line is bad, so that steps and lines have the same numbers.
 - An `upload` that's mistyped, or sent while traveling, is refused at once. The lines after it are dropped without a reply, up to its `end` or the next line that begins with a request's name.
 - A travel goes a few thousand steps, or fewer with breakpoints, between the requests that it reads. So a request that's sent right behind a short move is carried out after the stop. An `interrupt` that comes too late gets `error not_traveling`.
-- Part of a line never holds up a travel, however long it is.
+- Part of a line never holds up a travel, however long it is. But a travel reads only 4 KB at a time, so an `interrupt` behind megabytes of input can wait for seconds.
+- A client that leaves its replies unread for a minute, once they fill the socket, loses its session.
 - Closing the sending side during a travel ends the session, without a stop. So does a shutdown, which sends `bye shutdown` at once.
 - Files and functions match only if they're spelled as in the trace, quotes included. A breakpoint or a watch that names something the trace never mentions is accepted.
 - A variable's first write, including an argument, is a change. So is a write of the same number in another spelling, such as 1.0 after 1, though the two are `==` in a condition.
+- A number's exponent has to fit in 64 bits.
 - A text is the same value however it's escaped. Half of a surrogate pair, such as `\udc80`, is kept, is shown as an escape, and sorts by its number among the characters.
 - A condition sees the values just after the step's event, in the frame that's running then.
 - A name can't begin with a digit, `.` or `[`, or be `true`, `false` or `null`. Any character outside ASCII counts as a letter.
