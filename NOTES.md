@@ -1,14 +1,8 @@
 # Notes
 
 ## Open questions
-- **Does a watched variable stop the travel?** The spec names only breakpoints as stopping it, so a watch is just shown at each stop. To stop where a variable changes, there's a kind of breakpoint.
-- **Is the current step an "earlier step"?** We say no. On a step that changes `x`, asking what last changed `x` names the change before that one, so that asking again and again walks back through its history.
-- **Is writing the value that a variable already has a change?** We say no.
-- **Should `break change x` stop when the global `x` changes while a local `x` hides it?** We say no, since the name means the local there. `break change ::x` does stop.
 - **Should a travel go on after its client has closed the sending side?** We say no, since that looks the same as leaving, and a travel can take minutes. But a script that's piped in gets the stop of a short travel, and no stop or error for a long one. It has to wait for `stopped` before it sends more or closes.
 - **Should a stall in the middle of an upload end the session?** It does after a minute, so a recorder that pauses costs her the old trace and the breakpoints too. We could give her the 8 hours, and hold the half-read trace for that long.
-- **Is a session for each 64 MB of memory enough?** That keeps room for every session's largest breakpoints and watches. We could let in more if those limits were lower.
-- **Should a trace outlive its connection?** The spec has one programmer and doesn't mention saving or sharing, so it doesn't.
 
 ## What must always hold
 1. The stack and the values that I see at a step are those of the run at that step, however I got there.
@@ -28,7 +22,13 @@
 - Part of a line never holds up a travel, however long it is. But a travel reads only 4 KB at a time, so an `interrupt` behind megabytes of input can wait for seconds.
 - A client that leaves its replies unread for a minute, once they fill the socket, loses its session.
 - Closing the sending side during a travel ends the session, without a stop. So does a shutdown, which sends `bye shutdown` at once.
+- There's a session for each 64 MB of memory, which keeps room for everyone's largest breakpoints and watches.
+- A trace lasts as long as its connection.
 - Files and functions match only if they're spelled as in the trace, quotes included. A breakpoint or a watch that names something the trace never mentions is accepted.
+- A watch only shows its variable at each stop, and never stops a travel.
+- The current step isn't an earlier step. On a step that changes `x`, `changed x` names the change before that one.
+- `break change x` ignores the global `x` while a local `x` hides it. `break change ::x` doesn't.
+- Writing the value that a variable already has is no change.
 - A variable's first write, including an argument, is a change. So is a write of the same number in another spelling, such as 1.0 after 1, though the two are `==` in a condition.
 - A number's exponent has to fit in 64 bits.
 - A text is the same value however it's escaped. Half of a surrogate pair, such as `\udc80`, is kept, is shown as an escape, and sorts by its number among the characters.
