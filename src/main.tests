@@ -262,6 +262,56 @@ test "someone who is refused an upload can go on without sending its end" {
   })
 }
 
+// Sends a script on a new connection, closes the sending side, and returns the rows that arrive.
+// The server then has to close the connection, without a reset.
+fn pipe(script: Str) -> List<Text> {
+  :ok(socket) = Net.connect("127.0.0.1", 8090) else panic("couldn't connect")
+  expect Net.write(socket, script) is :sent
+  Net.shutdown(socket)
+  var received = List<u8>()
+  loop {
+    outcome = tasks.limit_waits(1s, () => Net.read(socket, edit received, 4096))
+    if outcome is :ok(_) { continue }
+    expect outcome is :closed
+    return received.utf8_lossy().lines().map(row => copy row)
+  }
+}
+
+const long_upload = "upload\ncall f a:1\n{"line 2\n".repeat(20_000)}set x 1\nline 3\nend\n"
+const long_search = "{long_upload}watch x\nbreak change x\ncontinue\n"
+const search_begun: List<Text> = ["ok 20003 steps", "ok", "ok breakpoint 1", "ok traveling"]
+
+const search_stop: List<Text> = [
+  "at 20002 depth 1 in f a:2",
+  "event set x 1",
+  "watch x 1",
+  "stopped breakpoint 1",
+]
+
+test "a piped script gets the stop of a long travel" {
+  with_server(() => {
+    expect pipe(long_search) == search_begun + search_stop
+    expect pipe("{long_upload}goto 20003\ncontinue back\n").last_items(3)
+      == ["ok traveling", "at 0 depth 0", "stopped start"]
+    expect pipe("{long_search}print x\n")
+      == search_begun
+        + ["error traveling only interrupt is accepted until the travel stops"]
+        + search_stop
+  })
+}
+
+test "a line or an upload that's unfinished when the input ends gets one error" {
+  (script, error) = each(
+    ("upload\ncall f a:1\n", "error syntax "),
+    ("where", "error syntax "),
+    ("upload\nreturn\n", "error bad_trace "),
+  )
+  with_server(() => {
+    rows = pipe(script)
+    expect rows.size == 1 and rows[0].starts_with(error)
+  })
+}
+
 test "clients that travel at once don't affect each other" {
   with_server(() => {
     last_step = upload_long_trace("a")
