@@ -312,6 +312,97 @@ test "a line or an upload that's unfinished when the input ends gets one error" 
   })
 }
 
+// The breakpoint never holds, but makes this small trace take six slices to cross.
+const slow_session = "upload\ncall f a:1\n{"line 2\n".repeat(380)}end\nwatch n\n"
+  + "break call f if {List.filled(60, "n == -1").join(" or ")}\n"
+
+// What a script may have in it.
+table Command | lines: Str {
+  onward      | "continue\n"
+  back        | "continue back\n"
+  out         | "finish\n"
+  one_step    | "step\n"
+  interrupt   | "interrupt\n"
+  jump        | "goto 200\n"
+  look        | "where\n"
+  typo        | "wher\n"
+  bad_upload  | "upload\nreturn\nend\n"
+  mistyped    | "upload trace.txt\nline 2\n"
+  quit        | "quit\n"
+}
+
+type Commands = List<Command> where it.size <= 10
+
+test "closing the sending side changes no reply, and each travel gets one stop" (
+  commands: Commands,
+) {
+  script = slow_session + commands.map(command => command.lines).join("")
+  with_server(() => {
+    rows = pipe(script)
+    expect rows.join("\n") == send("open", script).trim_end()
+
+    var is_traveling = false
+    for row in rows {
+      if row == "ok traveling" or row.starts_with("stopped ") {
+        expect is_traveling == row.starts_with("stopped ")
+        is_traveling = not is_traveling
+      }
+    }
+
+    expect not is_traveling
+  })
+}
+
+test "wherever the input ends in a request or an upload, it gets one error and isn't carried out" {
+  whole = each("where\r\n", "upload\ncall f a:1\r\nend\r\n")
+  with_server(() => {
+    expect pipe("").is_empty()
+    for size in 1..whole.size {
+      rows = pipe(whole[..size])
+      expect rows.size == 1 and rows[0].starts_with("error syntax ")
+    }
+  })
+}
+
+// Ways for a script to end, and the codes of their errors while stopped and while traveling.
+const endings: List<(Text, Text, Text)> = [
+  ("interrupt", "syntax", "syntax"),
+  ("wher", "syntax", "syntax"),
+  (" ", "syntax", "syntax"),
+  ("x".repeat(4096), "syntax", "syntax"),
+  ("{"x".repeat(4096)}\r", "syntax", "syntax"),
+  ("x".repeat(4097), "limit", "limit"),
+  ("x".repeat(9000), "limit", "limit"),
+  ("upload\ncall g b:1\nen", "syntax", "traveling"),
+  ("upload\nreturn\nen", "bad_trace", "traveling"),
+  ("upload\n{"x".repeat(9000)}", "limit", "traveling"),
+  ("upload trace.txt\n", "syntax", "syntax"),
+  ("upload trace.txt\ncall g b:1\nend", "syntax", "syntax"),
+  ("upload trace.txt\nend\nwher", "syntax syntax", "syntax syntax"),
+  ("upload trace.txt\ninterrupt", "syntax syntax", "syntax syntax"),
+]
+
+test "however a script ends, it gets the errors that it earned, and its travel's stop" {
+  is_traveling = each(false, true)
+  start = slow_session + if is_traveling { "continue\n" } else { "" }
+  with_server(() => {
+    usual = send("open", start).trim_end()
+    for (ending, when_stopped, when_traveling) in endings {
+      rows = pipe(start + ending)
+      codes = rows.filter_map(row => (try row.strip_prefix("error ")).cut(' ').0)
+      expect codes.join(" ") == if is_traveling { when_traveling } else { when_stopped }
+      expect rows.filter(row => not row.starts_with("error ")).join("\n") == usual
+    }
+  })
+}
+
+test "a web page's request gets no reply, though it looks like input that has ended" {
+  with_server(() => {
+    reply = write_bytes("a", "POST / HTTP/1.1\r\nwhere\r\n\r\nwhere", 1s)
+    expect reply.bytes() == "" and reply.is_closed()
+  })
+}
+
 test "clients that travel at once don't affect each other" {
   with_server(() => {
     last_step = upload_long_trace("a")

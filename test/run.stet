@@ -28,10 +28,14 @@ fn Client.new(port: net.Port) -> Client {
   Client { socket, connection }
 }
 
+fn Client.row(edit self) -> Text {
+  @connection.read_line(8192).utf8_lossy() catch e { panic("no reply: {e}") }
+}
+
 // Reads a reply or a notice, and returns its last line.
 fn Client.last_line(edit self) -> Text {
   loop {
-    line = @connection.read_line(8192).utf8_lossy() catch e { panic("no reply: {e}") }
+    line = @row()
     if line.cut(' ').0 is "ok" | "error" | "stopped" | "bye" { return line }
   }
 }
@@ -179,9 +183,25 @@ fn traveler(port: net.Port) -> Client {
   client
 }
 
-fn leave_while_traveling(port: net.Port) {
-  var client = traveler(port)
+// The travel would take minutes, and the server can't tell whether its client is still there.
+fn pipe_slow_travel(port: net.Port) {
+  var client = Client.new(port)
+  breakpoints = "break call f if {List.filled(60, "n == -1").join(" or ")}\n".repeat(100)
+  client.send("upload\n{"call f a:1 n=0\n".repeat(200_000)}end\n{breakpoints}continue\n")
   Net.shutdown(client.socket)
+  client.receive("ok 200000 steps")
+  for _ in 0..100 { client.receive("ok breakpoint") }
+  client.receive("ok traveling")
+
+  started = Clock.monotonic()
+  position = client.row()
+  if not (position.trim_prefix("at ").cut(' ').0.to_int() is some(step) and 0 < step < 200_000) {
+    panic("expected a position short of the end, but got `{position}`")
+  }
+
+  client.receive("stopped interrupted")
+  elapsed = Clock.monotonic() - started
+  if not 9s <= elapsed <= 13s { panic("the travel was interrupted after {elapsed}") }
   client.expect_end()
 }
 
@@ -194,7 +214,8 @@ fn flood_while_traveling(port: net.Port) {
   client.receive("stopped interrupted")
 }
 
-// Each traveler gets a goodbye without delay, even one who has sent half of a request.
+// Each traveler gets a goodbye without delay, even one who has sent half of a request, or has
+// closed her sending side.
 fn shut_down_while_traveling(port: net.Port) {
   var clients = List<Client>(), signaled = Clock.monotonic()
   with_server(port, "300M", () => {
@@ -204,7 +225,11 @@ fn shut_down_while_traveling(port: net.Port) {
       clients.push(client)
     }
 
-    // Once a later client has had a reply, the server has read what those two sent.
+    piped = traveler(port)
+    Net.shutdown(piped.socket)
+    clients.push(piped)
+
+    // Once a later client has had a reply, the server has read what those three sent.
     _ = traveler(port)
     signaled = Clock.monotonic()
   })
@@ -233,7 +258,7 @@ fn main() {
   })
 
   with_server(port, "300M", () => {
-    leave_while_traveling(port)
+    pipe_slow_travel(port)
     flood_while_traveling(port)
   })
 
