@@ -1,16 +1,16 @@
 # Notes
 
 ## Open questions
-- **Should a travel go on after its client has closed the sending side?** We say no, since that looks the same as leaving, and a travel can take minutes. But a script that's piped in gets the stop of a short travel, and no stop or error for a long one. It has to wait for `stopped` before it sends more or closes.
 - **Should a stall in the middle of an upload end the session?** It does after a minute, so a recorder that pauses costs her the old trace and the breakpoints too. We could give her the 8 hours, and hold the half-read trace for that long.
 
 ## What must always hold
 1. The stack and the values that I see at a step are those of the run at that step, however I got there.
-2. Stepping over a call, even a recursive one, brings me back to the frame that I was in, unless a breakpoint, my own interruption or the end of the trace comes first.
+2. Stepping over a call, even a recursive one, brings me back to the frame that I was in, unless a breakpoint, the end of the trace or an interruption comes first. Only I can interrupt, until 10 seconds after my input has ended.
 3. Traveling either way stops at the nearest breakpoint whose condition holds. It never passes one, and never stops for one whose condition doesn't hold.
 4. While the server is traveling, only an interruption has any effect, and an interruption does stop it.
 5. The step that I'm told last changed a variable did change it, and no step since has. A variable of the same name in another call is never mistaken for it.
 6. A request that's refused, even an upload that goes wrong halfway, leaves my session as it was. Nobody else's session affects what I see.
+7. If I'm told `ok traveling` and keep reading, I get exactly one stop or a `bye`, whether or not I've closed my sending side.
 
 ## Other rules
 - A connection may be silent for 8 hours once it has a trace, and otherwise for a minute. It also has a minute of silence in the middle of a line or an upload.
@@ -21,7 +21,10 @@
 - A travel goes a few thousand steps, or fewer with breakpoints, between the requests that it reads. So a request that's sent right behind a short move is carried out after the stop. An `interrupt` that comes too late gets `error not_traveling`.
 - Part of a line never holds up a travel, however long it is. But a travel reads only 4 KB at a time, so an `interrupt` behind megabytes of input can wait for seconds.
 - A client that leaves its replies unread for a minute, once they fill the socket, loses its session.
-- Closing the sending side during a travel ends the session, without a stop. So does a shutdown, which sends `bye shutdown` at once.
+- The server sees the input end only once it has read all that came before, and a travel's 10 seconds count from then. A connection that's known to be broken ends at once.
+- A line without its line feed is unfinished, even if it's `end` or only spaces. During a travel, its error is sent as soon as the end of the input is seen, and so before the stop.
+- After an upload that was refused at once, an unfinished line is dropped like the others. If it begins with a request's name, it's a request, and gets its own `error syntax`.
+- A shutdown ends a travel at once, with `bye shutdown` and no stop.
 - There's a session for each 64 MB of memory, which keeps room for everyone's largest breakpoints and watches.
 - A trace lasts as long as its connection.
 - Files and functions match only if they're spelled as in the trace, quotes included. A breakpoint or a watch that names something the trace never mentions is accepted.

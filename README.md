@@ -96,6 +96,12 @@ Each request gets one reply, whose last line begins with `ok` or `error`. Parts 
 
 **Traveling.** The four moves reply `ok traveling`. Until the travel stops, every request but `interrupt` is refused. You're then sent the position, the watched variables, and one of `stopped breakpoint ID...`, `stopped arrived`, `stopped start`, `stopped end` or `stopped interrupted`. A breakpoint stops any of the four, but not at the step that it leaves from.
 
+**Piped scripts.** You can send a whole script, close your sending side, and read until the server closes.
+- Every request gets its reply, in order, and every `ok traveling` is followed by one stop, or by a `bye`.
+- A travel goes on for up to 10 seconds after the server sees the input end. If it needs longer, it ends with `stopped interrupted`, so keep your sending side open for such a search.
+- Requests don't wait for a travel. One that's read during it gets `error traveling`, even `print` or `quit`. So make the move your last line, and `watch` the variables that you want beforehand: the stop shows their values.
+- End each line with a line feed, and each upload with `end`. One that's unfinished when the input ends isn't carried out. It gets one `error syntax`, or the error that it had already earned.
+
 **Errors** are `error CODE MESSAGE`, and change nothing. The code is `unknown` (not a request), `syntax`, `bad_trace` (an event that can't happen), `missing` (no such step, frame, breakpoint or watch), `limit`, `full` (the server is short of memory), `traveling` or `not_traveling`. When the server ends a session, it sends `bye idle`, `bye full` or `bye shutdown`.
 
 **Limits.** A line has up to 4,096 bytes. A trace has up to a million steps, a million arguments and 64 MiB. A session has up to 256 breakpoints of 64 comparisons each, and 256 watches. The largest traces load in a second or two, and take 130 to 500 MB each. Uploads are refused while the server is using over half of its memory, which you can set as in `STET_MEMORY=4G`. There's room for a session for each 64 MB of it, and a further client gets `bye full`.

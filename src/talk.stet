@@ -6,6 +6,7 @@ import server/listener
 import ./debugger { Debugger }
 import ./event { Event }
 import ./refusal { Refusal, refuse }
+import ./report
 import ./request
 import ./session { Action }
 import ./upload { Upload }
@@ -15,8 +16,13 @@ const max_line_size = 4096
 // This much without a line feed is too long, even if it ends with a carriage return.
 const overlong_size = max_line_size + 2
 
+const overlong = Refusal { code: :limit, message: "a line can have {max_line_size} bytes" }
+
 // How long a programmer who has uploaded a trace may be silent between requests.
 const thinking_time = 8h
+
+// How long a travel may go on after the input has ended, since its client may have left.
+const unattended_time = 10s
 
 const never_woken = tasks.Notify.new()
 
@@ -34,7 +40,27 @@ pub const options: listener.Options = listener.Options {
 }
 
 pub fn handle_connection(edit connection: listener.Connection) {
-  var debugger = Debugger.new(), has_had_trace = false, is_in_upload = false
+  var debugger = Debugger.new(), is_in_upload = false
+  answer_requests(edit connection, edit debugger, edit is_in_upload) catch :closed {
+    refuse_unfinished_line(edit connection, is_in_upload)
+  }
+
+  // She may have closed only her sending side, and still be reading.
+  if debugger.is_traveling() {
+    notice = finish_travel(edit connection, edit debugger) catch Refusal(_) {
+      panic("a travel can always be stopped")
+    }
+
+    connection.send(notice)
+  }
+}
+
+fn answer_requests(
+  edit connection: listener.Connection,
+  edit debugger: Debugger,
+  edit is_in_upload: Bool,
+) {
+  var has_had_trace = false
   loop {
     action = next_action(edit connection, edit debugger, edit is_in_upload) catch Refusal(refusal) {
       connection.send(refusal.line())
@@ -74,10 +100,7 @@ fn next_action(
   connection.mark_idle()  // A shutdown doesn't wait for a connection that is between requests.
   while debugger.is_traveling() {
     if session.travel_on(edit debugger) is some(notice) { return :reply(notice) }
-
-    // A shutdown doesn't cancel a session that has half of a request until it may be too late for
-    // the goodbye. Nothing else cancels one, and failing with `aborted` would lose the goodbye too.
-    if not tasks.yield_now() or listener.is_draining() { fail listener.EndReason.draining }
+    give_way()
     if has_whole_line(edit connection) { break }
   }
 
@@ -89,6 +112,37 @@ fn next_action(
 
   is_in_upload = request.name_at_start(line) == "upload"
   session.respond(edit debugger, request.parse(line))
+}
+
+// Lets other sessions run between slices, and ends this one if the server is shutting down.
+fn give_way() {
+  // A shutdown doesn't cancel a session that has half of a request until it may be too late for
+  // the goodbye. Nothing else cancels one, and failing with `aborted` would lose the goodbye too.
+  if not tasks.yield_now() or listener.is_draining() { fail listener.EndReason.draining }
+}
+
+// Answers the line that the input ended in, unless skip_refused_upload would have dropped it.
+fn refuse_unfinished_line(edit connection: listener.Connection, is_in_upload: Bool) {
+  if connection.buffered().is_empty() { return }
+  is_request = request.name_at_start(connection.buffered()) is not none
+  refusal = drop_unfinished(edit connection, "a line feed")
+  if not is_in_upload or is_request and refusal != overlong { connection.send(refusal.line()) }
+}
+
+// Goes on with a travel whose input has ended, and returns the notice of its stop.
+fn finish_travel(edit connection: listener.Connection, edit debugger: Debugger) -> Text {
+  require debugger.is_traveling()
+
+  deadline = Clock.monotonic() + unattended_time
+  connection.flush()
+  connection.mark_idle()
+  while Clock.monotonic() < deadline {
+    if session.travel_on(edit debugger) is some(notice) { return notice }
+    give_way()
+  }
+
+  debugger.interrupt()
+  report.stop_notice(debugger, :interrupted)
 }
 
 // Drops the lines of a refused upload that have arrived. A reply to each would block a client who
@@ -115,19 +169,37 @@ fn has_whole_line(edit connection: listener.Connection) -> Bool {
   _ = connection.wait_for_more_input_or(never_woken, 0s, () => false)
   if connection.buffered().has('\n') { return true }
 
-  // Waiting for the end of an overlong line would hold up the travel. So only enough of it is kept
-  // to have it refused when it does end.
-  excess = connection.buffered_size() - overlong_size
-  if excess > 0 { connection.skip(excess) }
+  drop_excess(edit connection)  // Waiting for the end of an overlong line would hold up the travel.
   false
 }
 
-// A line that's too long is skipped and refused.
+// Keeps only enough of an unfinished line to have it refused if it's too long.
+fn drop_excess(edit connection: listener.Connection) {
+  excess = connection.buffered_size() - overlong_size
+  if excess > 0 { connection.skip(excess) }
+}
+
+// A line that's too long is skipped and refused. One that the input ends in is left in the buffer.
 fn read_line(edit connection: listener.Connection) -> List<u8> {
   connection.read_line(max_line_size) catch :too_long {
+    // If the input ended inside skip_line, nothing more could be sent.
+    while not connection.buffered().has('\n') {
+      drop_excess(edit connection)
+      connection.fill_buffer()
+    }
+
     connection.skip_line()
-    refuse(:limit, "a line can have {max_line_size} bytes")
+    fail overlong
   }
+}
+
+// Drops the line that the input ended in, and returns why it's refused.
+fn drop_unfinished(edit connection: listener.Connection, expected: Str) -> Refusal {
+  line = connection.buffered()
+  is_overlong = (line.strip_suffix("\r") else line).size > max_line_size
+  connection.skip(line.size)
+  if is_overlong { return overlong }
+  Refusal { code: :syntax, message: "expected {expected}, but the input ended" }
 }
 
 fn read_upload(edit connection: listener.Connection) -> Upload {
@@ -136,8 +208,15 @@ fn read_upload(edit connection: listener.Connection) -> Upload {
     read_line.calls.size == result.trace.events.size + 1 and were_sent(result.trace.events)
   }
 
-  // Accepted or not, it's read up to the first `end`.
-  claim if succeeds { last read_line returned line and line.trim() == "end" }
+  // Accepted or not, it's read up to the first `end`. If the input ends first, it's refused.
+  claim if succeeds {
+    if read_line failed listener.EndReason.closed {
+      result.is_refused()
+    } else {
+      last read_line returned line and line.trim() == "end"
+    }
+  }
+
   claim before read_line(_) {
     every read_line returned earlier { earlier.trim() != "end" }
   }
@@ -148,8 +227,13 @@ fn read_upload(edit connection: listener.Connection) -> Upload {
       read_line.calls.size == upload.trace.events.size and were_sent(upload.trace.events)
     }
 
-    line = read_line(edit connection) catch Refusal(refusal) {
-      upload.abandon(refusal)
+    line = read_line(edit connection) catch failure {
+      match failure {
+        Refusal(refusal) => upload.abandon(refusal)
+        listener.EndReason(:closed) => break
+        listener.EndReason(reason) => fail reason
+      }
+
       continue
     }
 
@@ -160,6 +244,9 @@ fn read_upload(edit connection: listener.Connection) -> Upload {
 
     upload.add_line(line)
   }
+
+  upload.abandon(drop_unfinished(edit connection, "end and a line feed"))
+  upload
 }
 
 // Whether the first lines that were read spell these events.

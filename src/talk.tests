@@ -1,5 +1,6 @@
-// In a scene, a travel takes no time, so nothing can happen in the middle of one. These tests hand
-// next_action a traveling session, and a connection on which something has already happened.
+// In a scene, a travel takes no time, so nothing can happen in the middle of one. These tests
+// begin with a traveling session, and a connection on which something has already happened.
+import clock { FakeClock }
 import fake_net
 import ./helpers { ask, loaded }
 import ./session { steps_per_slice }
@@ -22,7 +23,7 @@ fn travel(edit connection: listener.Connection, edit debugger: Debugger) {
   _ = next_action(edit connection, edit debugger, edit is_in_upload)
 }
 
-test "a travel ends once its client has left, and what it sent has been taken in" {
+test "a travel sees the input end, once what was sent has been taken in" {
   // One read follows each slice, and takes in up to 4 KB.
   (unfinished, slices) = each(("", 1), ("whe", 2), ("x".repeat(4097), 3))
   while_traveling((client, edit connection, edit debugger) => {
@@ -31,6 +32,17 @@ test "a travel ends once its client has left, and what it sent has been taken in
     _ = tasks.sleep(1s)
     expect travel(edit connection, edit debugger) fails listener.EndReason.closed
     expect debugger.step == slices * steps_per_slice
+  })
+}
+
+test "once the input has ended, a travel has 10 seconds" {
+  // This clock moves on at each reading, and so once before each slice.
+  (tick_ms, slices) = each((4999, 2), (5000, 1))
+  while_traveling((_, edit connection, edit debugger) => {
+    with Clock = FakeClock { step: tick_ms } {
+      expect finish_travel(edit connection, edit debugger)
+        == "at {slices * steps_per_slice} depth 1 in main a.c:2\nevent line 2\nstopped interrupted\n"
+    }
   })
 }
 
