@@ -119,6 +119,47 @@ test "only a client with a trace may think for hours, and not in the middle of a
   })
 }
 
+// She has a trace and a breakpoint, and her recorder pauses in the middle of the next upload.
+fn pause_second_upload() {
+  _ = send("a", "upload\ncall f a:1\nset x 1\nend\nbreak change x\ngoto 2\n")
+  expect send("a", "upload\ncall g b:1\n") == ""
+  wait(7h)
+}
+
+test "a pause in an upload costs her neither the new trace nor her breakpoints" {
+  with_server(() => {
+    pause_second_upload()
+    expect send("a", "set x 5\nline 2\nend\n") == "ok 3 steps\n"
+    expect send("a", "continue\n")
+      == "ok traveling\nat 2 depth 1 in g b:1\nevent set x 5\nstopped breakpoint 1\n"
+  })
+}
+
+test "a pause in a bad upload, or in a request, doesn't cost her the old trace" {
+  with_server(() => {
+    pause_second_upload()
+    rows = send("a", "oops\nend\n").lines()
+    expect rows.size == 1 and rows[0].starts_with("error syntax line 2: ")
+    expect send("a", "print") == ""
+    wait(7h)
+    expect send("a", " x\n") == "ok 1\n"
+  })
+}
+
+test "a first upload may pause for 8 hours, but an empty one earns no more time" {
+  with_server(() => {
+    for name in ["slow", "gone"] { expect send(name, "upload\ncall f a:1\n") == "" }
+    wait(7h)
+    expect send("slow", "end\n") == "ok 1 steps\n"
+    wait(2h)
+    expect send("gone", "") == "bye idle\n"
+
+    expect send("empty", "upload\nend\n") == "ok 0 steps\n"
+    wait(2m)
+    expect send("empty", "") == "bye idle\n"
+  })
+}
+
 test "whatever she uploads after her first trace, a client is never a stranger again" {
   bodies = ["call main a.c:1\n", "", "jump\n"]
   uploads = [each(bodies), each(bodies), each(bodies)]
