@@ -101,7 +101,7 @@ test "an upload that's cut off affects nobody else" {
   })
 }
 
-test "only a client with a trace may think for hours, and not in the middle of an upload" {
+test "a client with a trace may be silent for hours, even in the middle of an upload" {
   with_server(() => {
     for name in ["thinker", "stalled"] {
       expect send(name, "upload\ncall main a.c:1\nend\n") == "ok 1 steps\n"
@@ -111,11 +111,12 @@ test "only a client with a trace may think for hours, and not in the middle of a
     expect send("stranger", "where\n") == "at 0 depth 0\nok\n"
     wait(2m)
     expect send("stranger", "") == "bye idle\n"
-    expect send("stalled", "") == "bye idle\n"
     wait(7h)
+    expect send("stalled", "") == ""
     expect send("thinker", "where\n") == "at 0 depth 0\nok\n"
     wait(9h)
     expect send("thinker", "") == "bye idle\n"
+    expect send("stalled", "") == "bye idle\n"
   })
 }
 
@@ -157,6 +158,67 @@ test "a first upload may pause for 8 hours, but an empty one earns no more time"
     expect send("empty", "upload\nend\n") == "ok 0 steps\n"
     wait(2m)
     expect send("empty", "") == "bye idle\n"
+  })
+}
+
+// A session, in parts. Each has how long the client may be silent after any byte of it.
+const allowed_silences: List<(Text, Duration)> = [
+  ("watch x\nupload trace.txt\nline 2\nend\nupload", 1m),
+  ("\nend", 8h),
+  ("\nwhere\nupload", 1m),
+  ("\njump\nline 2\nend", 8h),
+  ("\nwhere\nupload\r", 1m),
+  ("\ncall f a:1 x=1\r\nend\nstep\nupload x\nreturn\nend\nprint x\nupload\nend\nwhere\n", 8h),
+]
+
+test "wherever a client pauses, it changes nothing within her limit, and gets a goodbye past it" {
+  pause = each(55s, 65s, 8h - 5s, 8h + 5s)
+  script = allowed_silences.map(((text, _)) => text).join("")
+  limits = allowed_silences.flat_map(((text, limit)) => List.filled(text.size, limit))
+  with_server(() => {
+    unpaused = send("unpaused", script)
+    early_replies = tasks.map_index(script.size, at => send("client-{at}", script[..at + 1]))
+    wait(pause)
+    _ = tasks.map_index(script.size, at => {
+      if pause < limits[at] {
+        expect early_replies[at] + send("client-{at}", script[at + 1..]) == unpaused
+      } else {
+        expect send("client-{at}", "") == "bye idle\n"
+      }
+    })
+  })
+}
+
+// A scene has no memory limit, so main would never be full.
+fn serve_one_client() -> u8 {
+  _ = listener.serve(
+    "127.0.0.1",
+    8090,
+    listener.Options { ..talk.options, max_connections: 1 },
+    _ => {},
+    connection => talk.handle_connection(edit connection),
+    talk.send_goodbye,
+  )
+  0
+}
+
+// What a client sends between her pauses, and her last reply.
+const paused_sessions: List<(List<Text>, Text)> = [
+  (["upload\n", "call f", " a:1\n", "end\n"], "ok 1 steps\n"),
+  (["upload\ncall f a:1\nend\npr", "int", " x", "\n"], "ok unset\n"),
+  (["upload\ncall f a:1\nend\n{"x".repeat(9000)}", "x", "x", "\n"], too_long),
+]
+
+test "pauses don't add up, and don't cost her a place on a server that's full" {
+  (parts, reply) = each(paused_sessions)
+  scenarios.run(serve_one_client, () => {
+    for at, text in parts[..parts.size - 1] {
+      _ = send("a", text)
+      wait(7h)
+      expect send("newcomer-{at}", "where\n") == "bye full\n"
+    }
+
+    expect send("a", parts[parts.size - 1]) == reply
   })
 }
 
@@ -230,12 +292,12 @@ test "a line can have 4,096 bytes and its ending, even in two parts during a tra
   })
 }
 
-test "a client has a minute to finish a line, even one that it began during a travel" {
+test "a client with a trace has 8 hours to finish a line, even one that it began during a travel" {
   with_server(() => {
     position = on_line_2(upload_long_trace("a"))
     unfinished = each("whe", "x".repeat(9000))
     expect send("a", "continue\n{unfinished}") == "ok traveling\n{position}stopped end\n"
-    wait(50s)
+    wait(8h - 10s)
     expect send("a", "") == ""
     wait(20s)
     expect send("a", "") == "bye idle\n"
@@ -503,6 +565,8 @@ test "a shutdown says goodbye to a client who is in the middle of a line or an u
     since = checkpoint()
     send_sigterm()
     expect since.exit_codes() == [0]
+    elapsed_ms = checkpoint().at - since.at
+    expect elapsed_ms <= 4000
     expect send("a", "") == "bye shutdown\n"
   })
 }
