@@ -1,7 +1,7 @@
 # Notes
 
 ## Open questions
-- **Should a stall in the middle of an upload end the session?** It does after a minute, so a recorder that pauses costs her the old trace and the breakpoints too. We could give her the 8 hours, and hold the half-read trace for that long.
+None.
 
 ## What must always hold
 1. The stack and the values that I see at a step are those of the run at that step, however I got there.
@@ -11,9 +11,10 @@
 5. The step that I'm told last changed a variable did change it, and no step since has. A variable of the same name in another call is never mistaken for it.
 6. A request that's refused, even an upload that goes wrong halfway, leaves my session as it was. Nobody else's session affects what I see.
 7. If I'm told `ok traveling` and keep reading, I get exactly one stop or a `bye`, whether or not I've closed my sending side.
+8. A pause that's within the limits on silence changes nothing in what an upload or a request does.
 
 ## Other rules
-- A connection may be silent for 8 hours once it has a trace, and otherwise for a minute. It also has a minute of silence in the middle of a line or an upload.
+- A connection may be silent for 8 hours anywhere once it has a trace, and within any upload that wasn't refused at once, even after a bad line. Otherwise it has a minute. Each pause counts by itself, and a client that has the 8 hours keeps its place on a full server.
 - A line that isn't a request closes the connection if it has no trace yet, since the client may be speaking another protocol. With a trace, it's only refused. So is a line that begins with a request's name, or that's too long.
 - Before any upload, a session has an empty trace, and can already set breakpoints and watches. For the two rules above, it has a trace from its first accepted upload that isn't empty, whatever it uploads later.
 - A bad upload is read to its `end`, and gets one error that names its first bad line. A blank line is bad, so that steps and lines have the same numbers.

@@ -18,8 +18,9 @@ const overlong_size = max_line_size + 2
 
 const overlong = Refusal { code: :limit, message: "a line can have {max_line_size} bytes" }
 
-// How long a programmer who has uploaded a trace may be silent between requests.
-const thinking_time = 8h
+// How long a client may be silent if she has had a trace or is uploading one, and if not.
+const programmer_silence = 8h
+const stranger_silence = 60s
 
 // How long a travel may go on after the input has ended, since its client may have left.
 const unattended_time = 10s
@@ -33,7 +34,8 @@ const session_memory = 8 << 20
 // the runtime ends sessions at about two thirds. So each counts four times, and they take an
 // eighth.
 pub const options: listener.Options = listener.Options {
-  read_timeout: 60s,
+  idle_timeout: stranger_silence,
+  read_timeout: stranger_silence,
   shutdown_timeout: 4s,
   files_per_connection: 0,
   memory_per_connection: 4 * session_memory,
@@ -74,14 +76,25 @@ fn answer_requests(
       none => {}
       some(:reply(text)) => connection.send(text)
       some(:read_upload) => {
+        set_patience(edit connection, is_patient: true)
         connection.send(session.finish_upload(edit debugger, read_upload(edit connection)))
         is_in_upload = false
         has_had_trace = has_had_trace or debugger.has_trace()
-        if has_had_trace { connection.idle_timeout = thinking_time }
+        set_patience(edit connection, is_patient: has_had_trace)
       }
       some(:close) => return connection.send("ok bye\n")
     }
   }
+}
+
+// Sets how long the client may be silent, both between requests and in the middle of one.
+fn set_patience(edit connection: listener.Connection, is_patient: Bool) {
+  silence = if is_patient { programmer_silence } else { stranger_silence }
+  connection.idle_timeout = silence
+  connection.read_timeout = silence
+
+  // A full listener would add up her pauses in one request, and give her place to a newcomer.
+  connection.evict_when_full = if is_patient { :never } else { options.evict_when_full }
 }
 
 // Waits for a request and carries it out, or returns a notice if a travel stops first. It returns
