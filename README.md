@@ -116,11 +116,12 @@ These hold for every trace and every request, once their lines have been parsed.
 - **Breakpoints.** A travel never passes a breakpoint whose condition holds, in either direction, and stops for one only if it does hold. The stop has exactly those that were hit. Wording that as a `stopped` row is only tested.
 - **Conditions.** Each operator compares numbers as exact arithmetic does, however they're spelled, and texts by their bytes. Comparing two values can't fail. A number keeps its spelling when it's read. Which words are numbers, how a quoted text is read and shown, and how a condition's words are grouped are only tested.
 - **Moves.** Unless a breakpoint, an interruption or either end of the trace stops it, `step` goes one step, `finish` goes to the nearest step in the caller, and `next` goes to the nearest in this call or its caller. The calls further out are as they were. A `next` over a call ends in the very frame that it left from, however the calls recurse.
-- **Traveling.** Every request but `interrupt` is refused, and `interrupt` ends the travel where it is. The input is looked at after every slice of travel. A slice always gets somewhere, and goes at most one step past 4,096 tests, counting each step, breakpoint and comparison. How long those take is only tested.
+- **Traveling.** Every request but `interrupt` is refused, and `interrupt` ends the travel where it is. Until it ends, the input is looked at after every slice of travel. A slice always gets somewhere, and goes at most one step past 4,096 tests, counting each step, breakpoint and comparison. How long those take is only tested.
+- **After the input has ended,** a travel that's carried on ends at its right stop or as interrupted, and makes the rows for that stop, unless the server shuts down or the connection breaks. That it is carried on, that it gets its 10 seconds, and that the stop is sent just once are only tested.
 - **Changes to a session.** `break`, `delete`, `watch` and `unwatch` add or remove just the one that they name, and no id is used again. A stopped session refuses them, and `goto`, only if what they name is missing or a limit has been reached. A refused request or upload changes nothing in the session, and only `quit` asks to end it. That the connection stays open after a refusal is only tested.
-- **Uploads.** An upload is read up to its first `end`. If it's accepted, the trace has the event of each line before that, in order, and no other, and the breakpoints and watches stay. A line is taken if it parses, can happen and is within the limits, unless the server is short of memory or has refused an earlier line. Which line an error names is only tested, as is dropping the lines of an upload that was refused at once.
+- **Uploads.** An upload is read up to its first `end`, and is refused if the input ends before that. If it's accepted, the trace has the event of each line before that, in order, and no other, and the breakpoints and watches stay. A line is taken if it parses, can happen and is within the limits, unless the server is short of memory or has refused an earlier line. Which line an error names is only tested, as is dropping the lines of an upload that was refused at once.
 
 Some claims assume that the functions which read a value or word a reply return. Indexes and arithmetic are checked at run time, where a failure would end only that session.
 
 ## What's only tested
-Besides what's named above: parsing, the wording and paging of replies, and the network, which includes timeouts, memory, shutdown, and keeping sessions apart. Generated sessions are compared with a plain model (src/session.tests). test/run.stet runs the built server on the largest traces, fills it with clients, and interrupts, leaves and shuts down in the middle of a travel.
+Besides what's named above: parsing, the wording and paging of replies, and the network, which includes pauses and timeouts, the errors for unfinished input, memory, shutdown, and keeping sessions apart. Generated sessions are compared with a plain model (src/session.tests), and piped or paused sessions with ones that are neither (src/main.tests). test/run.stet runs the built server on the largest traces, fills it with clients, and interrupts, ends the input and shuts down in the middle of a travel.

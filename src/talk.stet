@@ -9,6 +9,7 @@ import ./refusal { Refusal, refuse }
 import ./report
 import ./request
 import ./session { Action }
+import ./travel { Stop }
 import ./upload { Upload }
 
 const max_line_size = 4096
@@ -145,6 +146,18 @@ fn refuse_unfinished_line(edit connection: listener.Connection, is_in_upload: Bo
 // Goes on with a travel whose input has ended, and returns the notice of its stop.
 fn finish_travel(edit connection: listener.Connection, edit debugger: Debugger) -> Text {
   require debugger.is_traveling()
+
+  // **Once the input has ended,** a travel still stops where it should, unless it's interrupted.
+  claim if fails {
+    fails listener.EndReason.draining or fails listener.EndReason.aborted
+  }
+
+  claim if succeeds and old debugger.travel is some(travel) {
+    not debugger.is_traveling() and any stop: Stop {
+      (stop is :interrupted or debugger.is_right_stop(travel, stop))
+        and result == report.stop_notice(debugger, stop)
+    }
+  }
 
   deadline = Clock.monotonic() + unattended_time
   connection.flush()
