@@ -99,7 +99,7 @@ Each request gets one reply, whose last line begins with `ok` or `error`. Parts 
 **Piped scripts.** You can send a whole script, close your sending side, and read until the server closes.
 - Every request gets its reply, in order, and every `ok traveling` is followed by one stop, or by a `bye`.
 - A travel goes on for up to 10 seconds after the server sees the input end. If it needs longer, it ends with `stopped interrupted`, so keep your sending side open for such a search.
-- Requests don't wait for a travel. One that's read during it gets `error traveling`, even `print` or `quit`. So make the move your last line, and `watch` the variables that you want beforehand: the stop shows their values.
+- Requests don't wait for a travel. An `interrupt` ends it, and any other that's read during it gets `error traveling`, even `print` or `quit`. So make the move your last line, and `watch` the variables that you want beforehand: the stop shows their values.
 - End each line with a line feed, and each upload with `end`. One that's unfinished when the input ends isn't carried out. It gets one `error syntax`, or the error that it had already earned.
 
 **Errors** are `error CODE MESSAGE`, and change nothing. The code is `unknown` (not a request), `syntax`, `bad_trace` (an event that can't happen), `missing` (no such step, frame, breakpoint or watch), `limit`, `full` (the server is short of memory), `traveling` or `not_traveling`. When the server ends a session, it sends `bye idle`, `bye full` or `bye shutdown`.
@@ -116,7 +116,7 @@ These hold for every trace and every request, once their lines have been parsed.
 - **Breakpoints.** A travel never passes a breakpoint whose condition holds, in either direction, and stops for one only if it does hold. The stop has exactly those that were hit. Wording that as a `stopped` row is only tested.
 - **Conditions.** Each operator compares numbers as exact arithmetic does, however they're spelled, and texts by their bytes. Comparing two values can't fail. A number keeps its spelling when it's read. Which words are numbers, how a quoted text is read and shown, and how a condition's words are grouped are only tested.
 - **Moves.** Unless a breakpoint, an interruption or either end of the trace stops it, `step` goes one step, `finish` goes to the nearest step in the caller, and `next` goes to the nearest in this call or its caller. The calls further out are as they were. A `next` over a call ends in the very frame that it left from, however the calls recurse.
-- **Traveling.** Every request but `interrupt` is refused, and `interrupt` ends the travel where it is. Until it ends, the input is looked at after every slice of travel. A slice always gets somewhere, and goes at most one step past 4,096 tests, counting each step, breakpoint and comparison. How long those take is only tested.
+- **Traveling.** Every request but `interrupt` is refused, and `interrupt` ends the travel where it is. Until the input ends, it's looked at after every slice of travel. A slice always gets somewhere, and goes at most one step past 4,096 tests, counting each step, breakpoint and comparison. How long those take is only tested.
 - **After the input has ended,** a travel that's carried on ends at its right stop or as interrupted, and makes the rows for that stop, unless the server shuts down or the connection breaks. That it is carried on, that it gets its 10 seconds, and that the stop is sent just once are only tested.
 - **Changes to a session.** `break`, `delete`, `watch` and `unwatch` add or remove just the one that they name, and no id is used again. A stopped session refuses them, and `goto`, only if what they name is missing or a limit has been reached. A refused request or upload changes nothing in the session, and only `quit` asks to end it. That the connection stays open after a refusal is only tested.
 - **Uploads.** An upload is read up to its first `end`, and is refused if the input ends before that. If it's accepted, the trace has the event of each line before that, in order, and no other, and the breakpoints and watches stay. A line is taken if it parses, can happen and is within the limits, unless the server is short of memory or has refused an earlier line. Which line an error names is only tested, as is dropping the lines of an upload that was refused at once.
