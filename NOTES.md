@@ -5,13 +5,15 @@ None.
 
 ## What must always hold
 1. The stack and the values that I see at a step are those of the run at that step, however I got there.
-2. Stepping over a call, even a recursive one, brings me back to the frame that I was in, unless a breakpoint, the end of the trace or an interruption comes first. Only I can interrupt, until 10 seconds after my input has ended.
+2. Stepping over a call, even one that's recursive or unwound, brings me back to the frame that I was in, either way, unless a breakpoint, the end of the trace or an interruption comes first. Only I can interrupt, until 10 seconds after my input has ended.
 3. Traveling either way stops at the nearest breakpoint whose condition holds. It never passes one, and never stops for one whose condition doesn't hold.
 4. While the server is traveling, only an interruption has any effect, and an interruption does stop it.
 5. The step that I'm told last changed a variable did change it, and no step since has. A variable of the same name in another call is never mistaken for it.
 6. A request that's refused, even an upload that goes wrong halfway, leaves my session as it was. Nobody else's session affects what I see.
 7. If I'm told `ok traveling` and keep reading, I get exactly one stop or a `bye`, whether or not I've closed my sending side.
 8. A pause that's within the limits on silence changes nothing in what an upload or a request does.
+9. `failure` and `break uncaught` take me to where an exception was first thrown, and never to one that ends up caught or replaced. `break uncaught *` misses none.
+10. Which call holds which exception at a step is as in the run, however I got there, even in recursion.
 
 ## Other rules
 - A connection may be silent for 8 hours anywhere once it has a trace, and within any upload that wasn't refused at once, even after a bad line. Otherwise it has a minute. Each pause counts by itself, and a client that has the 8 hours keeps its place on a full server.
@@ -28,7 +30,7 @@ None.
 - A shutdown ends a travel at once, with `bye shutdown` and no stop.
 - There's a session for each 64 MB of memory, which keeps room for everyone's largest breakpoints and watches.
 - A trace lasts as long as its connection.
-- Files and functions match only if they're spelled as in the trace, quotes included. A breakpoint or a watch that names something the trace never mentions is accepted.
+- Files, functions and exceptions' types match only if they're spelled as in the trace, quotes included. Only a bare `*` means any type, so a type that's spelled that way can't be singled out. A breakpoint or a watch that names something the trace never mentions is accepted.
 - A watch only shows its variable at each stop, and never stops a travel.
 - The current step isn't an earlier step. On a step that changes `x`, `changed x` names the change before that one.
 - `break change x` ignores the global `x` while a local `x` hides it. `break change ::x` doesn't.
@@ -39,3 +41,5 @@ None.
 - A condition sees the values just after the step's event, in the frame that's running then.
 - A name can't begin with a digit, `.` or `[`, or be `true`, `false` or `null`. Any character outside ASCII counts as a letter.
 - Breakpoint ids aren't used again within a session.
+- An exception that was replaced, or that left the outermost call, can be rethrown like one that was caught. Its fate is then whatever happens to it last.
+- Nothing holds an exception that has left the outermost call, so its row is shown at that `unwind` and not at the steps after it.
