@@ -6,8 +6,17 @@ import ./value { Value }
 pub data Argument { name: Text, value: Value }
 pub data Call { function: Text, location: Location, arguments: List<Argument> }
 
+pub data Exception { type_name: Text, value: Value? }
+
 // Calls are boxed to keep the other events small.
-pub type Event = call(Box<Call>) | line(Int) | set(name: Name, value: Value) | returned(Value?)
+pub type Event =
+  | call(Box<Call>)
+  | line(Int)
+  | set(name: Name, value: Value)
+  | returned(Value?)
+  | thrown(Exception)
+  | unwound
+  | caught
 
 pub fn parse_line(line: [u8]) -> Event { parse(syntax.split_words(line)) }
 
@@ -21,9 +30,14 @@ fn parse(words: [Str]) -> Event {
     ["set", name, written] => :set(parse_name(name), value.parse(written))
     ["return"] => :returned(none)
     ["return", answer] => :returned(value.parse(answer))
+    ["throw", type_name] => :thrown(Exception { type_name, value: none })
+    ["throw", type_name, carried] => :thrown(Exception { type_name, value: value.parse(carried) })
+    ["unwind"] => :unwound
+    ["catch"] => :caught
     else => refuse(
       :syntax,
-      "expected call FUNCTION FILE:LINE [NAME=VALUE]..., line LINE, set NAME VALUE or return [VALUE]",
+      "expected call FUNCTION FILE:LINE [NAME=VALUE]..., line LINE, set NAME VALUE, "
+        + "return [VALUE], throw TYPE [VALUE], unwind or catch",
     )
   }
 }
@@ -56,6 +70,15 @@ pub Event is Shown {
       :set(name, written) => "set {name} {written}"
       :returned(some(answer)) => "return {answer}"
       :returned(none) => "return"
+      :thrown(exception) => "throw {exception}"
+      :unwound => "unwind"
+      :caught => "catch"
     }
+  }
+}
+
+pub Exception is Shown {
+  fn text(self) -> Text {
+    if @value is some(carried) { "{@type_name} {carried}" } else { @type_name }
   }
 }

@@ -9,6 +9,10 @@ test "an event is shown as it was written" {
     "set ::total null",
     "return",
     "return true",
+    "throw KeyError",
+    `throw "Not Found" "no such key"`,
+    "unwind",
+    "catch",
   )
   expect "{parse(syntax.split_words(line))}" == line
 }
@@ -26,6 +30,11 @@ test "a malformed event is refused" {
     "set null 1",
     "set :: 1",
     "return 1 2",
+    "throw",
+    "throw A oops",
+    "throw A 1 2",
+    "unwind 1",
+    "catch A",
   )
   expect parse(syntax.split_words(line)) fails Refusal { .. }
 }

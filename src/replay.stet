@@ -14,8 +14,8 @@ pub spec fn replayed_stack(events: [Event], step: Int) -> [OpenCall] {
     :call(call) => [OpenCall { call: step, line: call.location.line }] + before
     _ if before.is_empty() => before
     :line(line) => [OpenCall { call: before[0].call, line }] + before[1..]
-    :set(_, _) => before
-    :returned(_) => before[1..]
+    :set(_, _) | :thrown(_) | :caught => before
+    :returned(_) | :unwound => before[1..]
   }
 }
 
@@ -24,6 +24,11 @@ pub spec fn Trace.can_happen(self, event: Event) -> Bool {
   replayed_stack(@events, @events.size).size > 0
     or event is :call(_)
     or event is :set(name, _) and name.is_global
+}
+
+// Whether two places are the same but for the exception that's held.
+pub spec fn Place.is_at(self, other: Place) -> Bool {
+  @frame == other.frame and @depth == other.depth and @line == other.line
 }
 
 // How the place at a step follows from its event and the earlier places.
@@ -39,6 +44,8 @@ spec fn follows(places: [Place], step: Int, event: Event) -> Bool {
       and now.line == line
     :set(_, _) => now == before
     :returned(_) => outside < before.frame < step and now == places[before.frame - 1]
+    :thrown(_) | :caught => now.is_at(before)
+    :unwound => outside < before.frame < step and now.is_at(places[before.frame - 1])
   }
 }
 

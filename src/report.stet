@@ -3,7 +3,7 @@ import ./debugger { Debugger }
 import ./refusal { refuse }
 import ./request { Query }
 import ./syntax { Name }
-import ./trace { Trace, is_change, outside, replayed_value }
+import ./trace { Trace, is_change, no_exception, outside, replayed_value }
 import ./travel { Stop }
 import ./value { Value }
 import ./writes { Variable }
@@ -31,12 +31,7 @@ pub fn answer(debugger: Debugger, query: Query) -> Text {
     :position => "{stop_rows(debugger)}ok\n"
     :stack(skip) => {
       callers = trace.stack(step)
-      page(
-        callers.size,
-        skip,
-        "frames",
-        level => "frame {level} {source_at(trace, callers[level])}",
-      )
+      page(callers.size, skip, "frames", level => frame_row(trace, level, callers[level]))
     }
     :locals(level, skip) => {
       frame = debugger.frame(level)
@@ -120,6 +115,14 @@ fn position_rows(trace: Trace, step: Int) -> Text {
   rows.add("\n")
   if step > 0 { rows.add("event {trace.events[step - 1]}\n") }
   rows
+}
+
+// `step` is the latest at which the frame was running.
+fn frame_row(trace: Trace, level: Int, step: Int) -> Text {
+  held = trace.places[step].held
+  var row = "frame {level} {source_at(trace, step)}"
+  if held != no_exception { row.add(" holding {held}") }
+  row
 }
 
 // The function that's running at a step, and its line. A call has to be open.

@@ -33,11 +33,14 @@ type Happening =
   | line(Small)
   | set(Mention, Sample)
   | leave(Sample?)
+  | throw(Word, Sample?)
+  | unwind
+  | handle
 
-data Frame { id: Int, function: Word, line: Int, locals: Map<Word, Sample> }
+data Frame { id: Int, function: Word, line: Int, locals: Map<Word, Sample>, held: Int? = none }
 data Snapshot { stack: List<Frame> = [], globals: Map<Word, Sample> = Map(), event: Text = "" }
 
-// Returns none for something that can't happen outside of a call.
+// Returns none for something that can't happen next.
 fn Snapshot.after(self, happening: Happening, id: Int) -> Snapshot? {
   var next = copy self
   match happening {
@@ -66,8 +69,26 @@ fn Snapshot.after(self, happening: Happening, id: Int) -> Snapshot? {
       next.event = "line {line}"
     }
     :leave(answer) => {
+      if @stack[0].held is not none { return none }
       _ = next.stack.remove(0)
       next.event = if answer is some(value) { "return {value.spelling}" } else { "return" }
+    }
+    :throw(kind, carried) => {
+      next.stack[0].held = id
+      next.event = if carried is some(value) {
+        "throw {kind} {value.spelling}"
+      } else {
+        "throw {kind}"
+      }
+    }
+    :unwind => {
+      passed = try next.stack.remove(0).held
+      if not next.stack.is_empty() { next.stack[0].held = passed }
+      next.event = "unwind"
+    }
+    :handle => {
+      _ = try next.stack[0].held.take()
+      next.event = "catch"
     }
   }
 
@@ -270,7 +291,8 @@ fn Model.expect_same_view(self, edit debugger: Debugger, step: Int) {
   now = @run[step]
   var frames = ""
   for level, frame in now.stack {
-    frames.add("frame {level} {frame.source()} | ")
+    holding: Text = if frame.held is some(thrown) { " holding {thrown}" } else { "" }
+    frames.add("frame {level} {frame.source()}{holding} | ")
     expect ask(edit debugger, "locals {level}") == listing(frame.locals)
   }
 

@@ -1,7 +1,8 @@
 // A recorded run. Step n is the moment just after its nth event, and step 0 is before the first.
 //
 // A frame is identified by the step of the call that opened it, which tells recursive calls apart.
-// So a frame's caller is whichever frame was running one step before that.
+// So a frame's caller is whichever frame was running one step before that. Likewise, an
+// exception is identified by the step of its throw.
 part replay
 
 import ./event { Call, Event }
@@ -13,8 +14,11 @@ import ./writes { Variable, Writes }
 // The frame that's "running" while no call is open. The global variables belong to it.
 pub const outside = 0
 
-// Where the program is at one step.
-pub data Place { frame: Int, depth: Int, line: Int }
+// What a frame holds while it has no exception. An optional would make every place larger.
+pub const no_exception = 0
+
+// Where the program is at one step, and the exception that the running frame holds.
+pub data Place { frame: Int, depth: Int, line: Int, held: Int = no_exception }
 
 pub type Trace {
   pub readonly events: List<Event> = [],
@@ -44,15 +48,21 @@ pub fn Trace.append(edit self, take event: Event) {
   claim @events == if succeeds { old @events + [old event] } else { old @events }
 
   proof stack_matches_replay(self, @events.size)
-  before = @places[@last_step()]
-  if before.frame == outside and needs_open_call(event) { refuse(:bad_trace, "no call is open") }
+  @refuse_if_impossible(event)
 
+  before = @places[@last_step()]
   step = @last_step() + 1
   place = match event {
     :call(call) => Place { frame: step, depth: before.depth + 1, line: call.location.line }
     :line(line) => Place { ..before, line }
     :set(_, _) => before
     :returned(_) => @places[before.frame - 1]
+    :thrown(_) => Place { ..before, held: step }
+    :unwound => {
+      caller = @places[before.frame - 1]
+      if caller.frame == outside { caller } else { Place { ..caller, held: before.held } }
+    }
+    :caught => Place { ..before, held: no_exception }
   }
 
   @writes.record(written_by(event, place.frame), step)
@@ -60,11 +70,26 @@ pub fn Trace.append(edit self, take event: Event) {
   @events.push(event)
 }
 
+fn Trace.refuse_if_impossible(self, event: Event) {
+  place = @places[@last_step()]
+  if place.frame == outside and needs_open_call(event) { refuse(:bad_trace, "no call is open") }
+
+  match event {
+    :returned(_) => if place.held != no_exception {
+      refuse(:bad_trace, "the running call holds exception {place.held}")
+    }
+    :unwound | :caught => if place.held == no_exception {
+      refuse(:bad_trace, "the running call holds no exception")
+    }
+    :call(_) | :line(_) | :set(_, _) | :thrown(_) => {}
+  }
+}
+
 fn needs_open_call(event: Event) -> Bool {
   match event {
     :call(_) => false
     :set(name, _) => not name.is_global
-    :line(_) | :returned(_) => true
+    :line(_) | :returned(_) | :thrown(_) | :unwound | :caught => true
   }
 }
 
@@ -79,7 +104,7 @@ fn written_by(event: Event, frame: Int) -> List<Variable> {
     :set(name, _) => [
       Variable { frame: if name.is_global { outside } else { frame }, name: name.text },
     ]
-    :line(_) | :returned(_) => []
+    :line(_) | :returned(_) | :thrown(_) | :unwound | :caught => []
   }
 }
 
@@ -91,7 +116,7 @@ pub fn Trace.call_of(self, frame: Int) -> read Call {
 }
 
 // Returns the frames that are open at `step`, innermost first. Each is given as the latest step at
-// which it was running, whose place has both the frame and its line.
+// which it was running, whose place has the frame, its line and its exception.
 pub fn Trace.stack(self, step: Int) -> List<Int> {
   require 0 <= step <= @last_step()
 
@@ -134,7 +159,7 @@ pub fn Trace.value_at(self, variable: Variable, step: Int) -> read Value? {
   match @events[(try latest) - 1] {
     :set(_, value) => value
     :call(call) => (try call.arguments.first_where(each => each.name == variable.name)).value
-    :line(_) | :returned(_) => panic("only a call or a set writes a variable")
+    else => panic("only a call or a set writes a variable")
   }
 }
 

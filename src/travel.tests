@@ -74,3 +74,22 @@ test "while traveling, every other request is refused" {
   expect ask(edit debugger, line).starts_with("error traveling ")
   expect debugger == before
 }
+
+test "stepping over a recursive call that's unwound comes back to the same frame, either way" {
+  var debugger = loaded("""
+    call f a:1 n=2
+    throw Old
+    call f a:1 n=1
+    call f a:1 n=0
+    throw New
+    unwind
+    unwind
+    line 2
+    """)
+  _ = ask(edit debugger, "goto 2")
+  expect stop_after(edit debugger, "next") == "7 arrived"
+  expect ask(edit debugger, "print n") == "ok 2"
+  expect ask(edit debugger, "stack") == "frame 0 f a:1 holding 5 | ok 1 of 1 frames"
+  expect stop_after(edit debugger, "next back") == "2 arrived"
+  expect ask(edit debugger, "stack") == "frame 0 f a:1 holding 2 | ok 1 of 1 frames"
+}

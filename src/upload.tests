@@ -22,3 +22,25 @@ test "a trace can reach each limit, but not pass it" {
 
 // These are the limits in README.md.
 expect Limits {} == Limits { steps: 1_000_000, arguments: 1_000_000, bytes: 64 * 1024 * 1024 }
+
+test "an exception's events need an open call" {
+  start = each("", "call f a:1\nthrow A\nunwind\n")
+  expect outcome(start + each("throw A", "unwind", "catch"))
+    == "error bad_trace line {start.lines().size + 1}: no call is open"
+}
+
+test "only a call that holds an exception can be unwound or catch, and it can't return" {
+  for start in [
+    "call f a:1\n",
+    "call f a:1\nthrow A\ncatch\n",
+    "call f a:1\nthrow A\ncall g a:5\n",
+  ] {
+    step = start.lines().size + 1
+    expect outcome(start + "return") == "{step} steps"
+    expect outcome(start + each("unwind", "catch"))
+      == "error bad_trace line {step}: the running call holds no exception"
+  }
+
+  expect outcome("call f a:1\ncall g a:5\nthrow A\nunwind\nreturn")
+    == "error bad_trace line 5: the running call holds exception 3"
+}
