@@ -41,6 +41,12 @@ pub fn answer(debugger: Debugger, query: Query) -> Text {
     :globals(skip) => variables_page(debugger, outside, skip)
     :print(name, level) => "ok {shown_value(trace, debugger.variable(name, level), step)}\n"
     :last_change(name, level) => change_reply(trace, debugger.variable(name, level), step)
+    :exceptions(skip) => {
+      count = trace.fates.count_by(step)
+      page(count, skip, "exceptions", index => {
+        exception_row(trace, trace.fates.entries[count - 1 - index].thrown)
+      })
+    }
     :breakpoints => {
       rows = debugger.breakpoints.map(each => "breakpoint {each.id} {each.breakpoint}\n")
       "{rows.join("")}ok {rows.size} breakpoints\n"
@@ -115,6 +121,10 @@ fn position_rows(trace: Trace, step: Int) -> Text {
   rows.add("\n")
   if step > 0 { rows.add("event {trace.events[step - 1]}\n") }
   rows
+}
+
+fn exception_row(trace: Trace, thrown: Int) -> Text {
+  "exception {thrown} {trace.fate_of(thrown)} {trace.exception_of(thrown)}"
 }
 
 // `step` is the latest at which the frame was running.

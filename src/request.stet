@@ -12,6 +12,7 @@ pub type Query =
   | globals(skip: Int)
   | print(name: Name, level: Int)
   | last_change(name: Name, level: Int)
+  | exceptions(skip: Int)
   | breakpoints
 
 pub type Request =
@@ -41,6 +42,7 @@ const usages: List<Text> = [
   "globals [SKIP]",
   "print NAME [FRAME]",
   "changed NAME [FRAME]",
+  "exceptions [SKIP]",
   breakpoint.usage,
   "delete BREAKPOINT",
   "breakpoints",
@@ -69,6 +71,7 @@ pub fn parse(line: [u8]) -> Request {
     ["print", name] | ["print", name, _] => :query(:print(parse_name(name), count_at(words, 2)))
     ["changed", name] | ["changed", name, _] =>
       :query(:last_change(parse_name(name), count_at(words, 2)))
+    ["exceptions"] | ["exceptions", _] => :query(:exceptions(count_at(words, 1)))
     ["break", ..] => :add_breakpoint(breakpoint.parse(words[1..]))
     ["delete", id] => :delete_breakpoint(parse_count(id))
     ["breakpoints"] => :query(:breakpoints)

@@ -38,7 +38,20 @@ type Happening =
   | handle
 
 data Frame { id: Int, function: Word, line: Int, locals: Map<Word, Sample>, held: Int? = none }
-data Snapshot { stack: List<Frame> = [], globals: Map<Word, Sample> = Map(), event: Text = "" }
+
+data Snapshot {
+  stack: List<Frame> = [],
+  globals: Map<Word, Sample> = Map(),
+  event: Text = "",
+  fates: Map<Int, Text> = Map(),  // of the exceptions so far, if the trace ended here
+}
+
+// Gives the running call an exception, at the step `id`.
+fn Snapshot.hold(edit self, thrown: Int, id: Int) {
+  if @stack[0].held is some(earlier) { @fates[earlier] = "replaced {id}" }
+  @stack[0].held = thrown
+  @fates[thrown] = "uncaught"
+}
 
 // Returns none for something that can't happen next.
 fn Snapshot.after(self, happening: Happening, id: Int) -> Snapshot? {
@@ -74,7 +87,7 @@ fn Snapshot.after(self, happening: Happening, id: Int) -> Snapshot? {
       next.event = if answer is some(value) { "return {value.spelling}" } else { "return" }
     }
     :throw(kind, carried) => {
-      next.stack[0].held = id
+      next.hold(id, id)
       next.event = if carried is some(value) {
         "throw {kind} {value.spelling}"
       } else {
@@ -83,11 +96,12 @@ fn Snapshot.after(self, happening: Happening, id: Int) -> Snapshot? {
     }
     :unwind => {
       passed = try next.stack.remove(0).held
-      if not next.stack.is_empty() { next.stack[0].held = passed }
+      if not next.stack.is_empty() { next.hold(passed, id) }
       next.event = "unwind"
     }
     :handle => {
-      _ = try next.stack[0].held.take()
+      handled = try next.stack[0].held.take()
+      next.fates[handled] = "caught {id}"
       next.event = "catch"
     }
   }
@@ -275,6 +289,12 @@ fn Model.position(self, step: Int) -> Text {
   "at {step} depth {now.stack.size}{source}{event}"
 }
 
+fn Model.fate(self, thrown: Int) -> Text { @run[@run.size - 1].fates[thrown] }
+
+fn Model.exception_row(self, thrown: Int) -> Text {
+  "exception {thrown} {@fate(thrown)} {@run[thrown].event.trim_prefix("throw ")}"
+}
+
 fn Model.last_change(self, mention: Mention, level: Int, step: Int) -> Text {
   (name, owner) = (mention.word, @run[step].owner(mention, level))
   for earlier in reverse 0..step {
@@ -298,6 +318,11 @@ fn Model.expect_same_view(self, edit debugger: Debugger, step: Int) {
 
   expect ask(edit debugger, "stack") == "{frames}ok {now.stack.size} of {now.stack.size} frames"
   expect ask(edit debugger, "globals") == listing(now.globals)
+
+  rows = now.fates.keys().reversed().map(thrown => "{@exception_row(thrown)} | ")
+  expect ask(edit debugger, "exceptions")
+    == "{rows.join("")}ok {rows.size} of {rows.size} exceptions"
+
   for level in 0..max(now.stack.size, 1) {
     for word in Word.all {
       for name in [Mention { word, is_global: false }, Mention { word, is_global: true }] {
@@ -461,6 +486,7 @@ test "a move from any step stops at the same place, however it's sliced" (run: R
 const vocabulary = """
   step next finish continue back interrupt goto where stack locals globals print changed watch unwatch
   break line call change if and or == < delete breakpoints x ::x x.c:0 0 1 9223372036854775807 "a"
+  exceptions
   """
 
 test "any words get a reply, and a refusal changes nothing" (run: Run, lines: List<List<u8>>) {

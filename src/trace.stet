@@ -5,7 +5,8 @@
 // exception is identified by the step of its throw.
 part replay
 
-import ./event { Call, Event }
+import ./event { Call, Event, Exception }
+import ./fates { Fate, Fates }
 import ./refusal { refuse }
 import ./syntax { Name }
 import ./value { Value }
@@ -23,6 +24,7 @@ pub data Place { frame: Int, depth: Int, line: Int, held: Int = no_exception }
 pub type Trace {
   pub readonly events: List<Event> = [],
   pub readonly places: List<Place> = [Place { frame: outside, depth: 0, line: 0 }],  // by step
+  pub readonly fates: Fates = Fates.new(),
   writes: Writes = Writes.new(),
 }
   claim @places.size == @events.size + 1
@@ -65,6 +67,7 @@ pub fn Trace.append(edit self, take event: Event) {
     :caught => Place { ..before, held: no_exception }
   }
 
+  record_fates(edit @fates, @places, event)
   @writes.record(written_by(event, place.frame), step)
   @places.push(place)
   @events.push(event)
@@ -108,6 +111,25 @@ fn written_by(event: Event, frame: Int) -> List<Variable> {
   }
 }
 
+// Records what the next event does to exceptions. `places` ends just before it.
+fn record_fates(edit fates: Fates, places: [Place], event: Event) {
+  step = places.size
+  before = places[step - 1]
+  match event {
+    :thrown(_) => {
+      if before.held != no_exception { fates.set(before.held, :replaced(step)) }
+      fates.add(step)
+    }
+    :unwound => {
+      caller = places[before.frame - 1]
+      if caller.held != no_exception { fates.set(caller.held, :replaced(step)) }
+      if caller.frame == outside { fates.set(before.held, :escaped) }
+    }
+    :caught => fates.set(before.held, :caught(step))
+    :call(_) | :line(_) | :set(_, _) | :returned(_) => {}
+  }
+}
+
 // ## Frames
 
 pub fn Trace.call_of(self, frame: Int) -> read Call {
@@ -142,6 +164,17 @@ pub fn Trace.stack(self, step: Int) -> List<Int> {
 
   proof stack_matches_replay(self, at)
   steps
+}
+
+// ## Exceptions
+
+pub fn Trace.exception_of(self, thrown: Int) -> read Exception {
+  :thrown(exception) = @events[thrown - 1] else panic("an exception is the step of a throw")
+  exception
+}
+
+pub fn Trace.fate_of(self, thrown: Int) -> Fate {
+  @fates.get(thrown) else panic("an exception is the step of a throw")
 }
 
 // ## Variables

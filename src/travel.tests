@@ -61,6 +61,7 @@ test "while traveling, every other request is refused" {
     "locals",
     "print n",
     "changed n",
+    "exceptions",
     "goto 1",
     "step",
     "upload",

@@ -1,0 +1,37 @@
+import ./helpers { ask, loaded }
+
+const replacements = """
+  call f a:1
+  throw A
+  call g a:5
+  throw B 1
+  catch
+  throw C
+  unwind
+  throw D
+  """
+
+test "exceptions are listed latest first, each with its fate in the whole trace" {
+  var debugger = loaded(replacements)
+  _ = ask(edit debugger, "goto 8")
+  expect ask(edit debugger, "exceptions")
+    == "exception 8 uncaught D | exception 6 replaced 8 C | exception 4 caught 5 B 1 | "
+      + "exception 2 replaced 7 A | ok 4 of 4 exceptions"
+  expect ask(edit debugger, "exceptions 3") == "exception 2 replaced 7 A | ok 1 of 4 exceptions"
+
+  _ = ask(edit debugger, "goto 4")
+  expect ask(edit debugger, "stack")
+    == "frame 0 g a:5 holding 4 | frame 1 f a:1 holding 2 | ok 2 of 2 frames"
+  expect ask(edit debugger, "exceptions")
+    == "exception 4 caught 5 B 1 | exception 2 replaced 7 A | ok 2 of 2 exceptions"
+}
+
+test "exceptions are listed a page at a time" {
+  var debugger = loaded("call f a:1\n" + "throw A\n".repeat(101))
+  _ = ask(edit debugger, "goto 102")
+  expect ask(edit debugger, "exceptions")
+    .ends_with("exception 3 replaced 4 A | ok 100 of 101 exceptions")
+  expect ask(edit debugger, "exceptions 100") == "exception 2 replaced 3 A | ok 1 of 101 exceptions"
+  expect ask(edit debugger, "exceptions 9223372036854775807") == "ok 0 of 101 exceptions"
+  expect ask(edit debugger, "exceptions 1 2") == "error syntax expected exceptions [SKIP]"
+}
