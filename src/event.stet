@@ -17,6 +17,7 @@ pub type Event =
   | thrown(Exception)
   | unwound
   | caught
+  | rethrown(thrown: Int)
 
 pub fn parse_line(line: [u8]) -> Event { parse(syntax.split_words(line)) }
 
@@ -34,10 +35,11 @@ fn parse(words: [Str]) -> Event {
     ["throw", type_name, carried] => :thrown(Exception { type_name, value: value.parse(carried) })
     ["unwind"] => :unwound
     ["catch"] => :caught
+    ["rethrow", thrown] => :rethrown(parse_count(thrown))
     else => refuse(
       :syntax,
       "expected call FUNCTION FILE:LINE [NAME=VALUE]..., line LINE, set NAME VALUE, "
-        + "return [VALUE], throw TYPE [VALUE], unwind or catch",
+        + "return [VALUE], throw TYPE [VALUE], unwind, catch or rethrow STEP",
     )
   }
 }
@@ -73,6 +75,7 @@ pub Event is Shown {
       :thrown(exception) => "throw {exception}"
       :unwound => "unwind"
       :caught => "catch"
+      :rethrown(thrown) => "rethrow {thrown}"
     }
   }
 }

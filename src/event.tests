@@ -13,6 +13,7 @@ test "an event is shown as it was written" {
     `throw "Not Found" "no such key"`,
     "unwind",
     "catch",
+    "rethrow 3",
   )
   expect "{parse(syntax.split_words(line))}" == line
 }
@@ -35,6 +36,8 @@ test "a malformed event is refused" {
     "throw A 1 2",
     "unwind 1",
     "catch A",
+    "rethrow",
+    "rethrow -1",
   )
   expect parse(syntax.split_words(line)) fails Refusal { .. }
 }

@@ -35,3 +35,19 @@ test "exceptions are listed a page at a time" {
   expect ask(edit debugger, "exceptions 9223372036854775807") == "ok 0 of 101 exceptions"
   expect ask(edit debugger, "exceptions 1 2") == "error syntax expected exceptions [SKIP]"
 }
+
+// Returns the first exception's row, where the trace goes on with `lines` after its throw.
+fn row_after(lines: [Str]) -> Text {
+  var debugger = loaded("call f a:1\nthrow A\n{lines.join("\n")}")
+  _ = ask(edit debugger, "goto 2")
+  ask(edit debugger, "exceptions").trim_suffix(" | ok 1 of 1 exceptions")
+}
+
+test "a rethrow undoes a catch, a replacement or an escape, and the fate is what happens last" {
+  expect row_after(["catch", "call g a:5", "rethrow 2"]) == "exception 2 uncaught A"
+  expect row_after(["catch", "rethrow 2", "catch"]) == "exception 2 caught 5 A"
+  expect row_after(["throw B", "rethrow 2"]) == "exception 2 uncaught A"
+  expect row_after(["unwind", "call g a:5", "rethrow 2", "catch"]) == "exception 2 caught 6 A"
+  expect row_after(["call g a:5", "throw B", "catch", "return", "rethrow 4"])
+    == "exception 2 replaced 7 A"
+}

@@ -14,7 +14,7 @@ pub spec fn replayed_stack(events: [Event], step: Int) -> [OpenCall] {
     :call(call) => [OpenCall { call: step, line: call.location.line }] + before
     _ if before.is_empty() => before
     :line(line) => [OpenCall { call: before[0].call, line }] + before[1..]
-    :set(_, _) | :thrown(_) | :caught => before
+    :set(_, _) | :thrown(_) | :caught | :rethrown(_) => before
     :returned(_) | :unwound => before[1..]
   }
 }
@@ -44,7 +44,7 @@ spec fn follows(places: [Place], step: Int, event: Event) -> Bool {
       and now.line == line
     :set(_, _) => now == before
     :returned(_) => outside < before.frame < step and now == places[before.frame - 1]
-    :thrown(_) | :caught => now.is_at(before)
+    :thrown(_) | :caught | :rethrown(_) => now.is_at(before)
     :unwound => outside < before.frame < step and now.is_at(places[before.frame - 1])
   }
 }

@@ -36,6 +36,7 @@ type Happening =
   | throw(Word, Sample?)
   | unwind
   | handle
+  | rethrow(back: Small)  // 0 is the latest exception
 
 data Frame { id: Int, function: Word, line: Int, locals: Map<Word, Sample>, held: Int? = none }
 
@@ -52,6 +53,8 @@ fn Snapshot.hold(edit self, thrown: Int, id: Int) {
   @stack[0].held = thrown
   @fates[thrown] = "uncaught"
 }
+
+fn Snapshot.recent_throw(self, back: Int) -> Int? { @fates.keys().get(@fates.size - 1 - back) }
 
 // Returns none for something that can't happen next.
 fn Snapshot.after(self, happening: Happening, id: Int) -> Snapshot? {
@@ -103,6 +106,12 @@ fn Snapshot.after(self, happening: Happening, id: Int) -> Snapshot? {
       handled = try next.stack[0].held.take()
       next.fates[handled] = "caught {id}"
       next.event = "catch"
+    }
+    :rethrow(back) => {
+      thrown = try @recent_throw(back)
+      if @stack.any(frame => frame.held == thrown) { return none }
+      next.hold(thrown, id)
+      next.event = "rethrow {thrown}"
     }
   }
 
@@ -307,22 +316,31 @@ fn Model.last_change(self, mention: Mention, level: Int, step: Int) -> Text {
   "ok never"
 }
 
-fn Model.expect_same_view(self, edit debugger: Debugger, step: Int) {
+// Compares the stack, with what each frame holds, and the list of exceptions.
+fn Model.expect_same_exceptions(self, edit debugger: Debugger, step: Int) {
   now = @run[step]
   var frames = ""
   for level, frame in now.stack {
     holding: Text = if frame.held is some(thrown) { " holding {thrown}" } else { "" }
     frames.add("frame {level} {frame.source()}{holding} | ")
-    expect ask(edit debugger, "locals {level}") == listing(frame.locals)
   }
 
   expect ask(edit debugger, "stack") == "{frames}ok {now.stack.size} of {now.stack.size} frames"
-  expect ask(edit debugger, "globals") == listing(now.globals)
 
   rows = now.fates.keys().reversed().map(thrown => "{@exception_row(thrown)} | ")
   expect ask(edit debugger, "exceptions")
     == "{rows.join("")}ok {rows.size} of {rows.size} exceptions"
+}
 
+fn Model.expect_same_view(self, edit debugger: Debugger, step: Int) {
+  @expect_same_exceptions(edit debugger, step)
+
+  now = @run[step]
+  for level, frame in now.stack {
+    expect ask(edit debugger, "locals {level}") == listing(frame.locals)
+  }
+
+  expect ask(edit debugger, "globals") == listing(now.globals)
   for level in 0..max(now.stack.size, 1) {
     for word in Word.all {
       for name in [Mention { word, is_global: false }, Mention { word, is_global: true }] {
@@ -481,6 +499,43 @@ test "a move from any step stops at the same place, however it's sliced" (run: R
       }
     }
   }
+}
+
+// Tries every way to go on from `run` for that many more steps.
+fn explore(run: [Happening], steps: Int) {
+  model = Model.new(run, [])
+  var debugger = model.debugger()
+  if steps == 0 {
+    for step in 1..=run.size {
+      debugger.go_to(step)
+      model.expect_same_exceptions(edit debugger, step)
+    }
+
+    return
+  }
+
+  now = model.run[run.size]
+  choices: List<(Happening, Text)> = [
+    (:call(:x, none, none), "call x x.c:0"),
+    (:leave(none), "return"),
+    (:throw(:x, none), "throw x"),
+    (:unwind, "unwind"),
+    (:handle, "catch"),
+    (:rethrow(0), "rethrow {now.recent_throw(0) else 0}"),
+    (:rethrow(1), "rethrow {now.recent_throw(1) else 1}"),
+  ]
+  for (happening, line) in choices {
+    if now.after(happening, run.size + 1) is none {
+      expect send_trace(edit debugger, model.trace() + line)
+        .starts_with("error bad_trace line {run.size + 1}: ")
+    } else {
+      explore(run + [happening], steps - 1)
+    }
+  }
+}
+
+test "every short run of calls and exceptions is refused or shown as in the model" {
+  explore([], 7)
 }
 
 const vocabulary = """

@@ -65,6 +65,7 @@ pub fn Trace.append(edit self, take event: Event) {
       if caller.frame == outside { caller } else { Place { ..caller, held: before.held } }
     }
     :caught => Place { ..before, held: no_exception }
+    :rethrown(thrown) => Place { ..before, held: thrown }
   }
 
   record_fates(edit @fates, @places, event)
@@ -84,6 +85,10 @@ fn Trace.refuse_if_impossible(self, event: Event) {
     :unwound | :caught => if place.held == no_exception {
       refuse(:bad_trace, "the running call holds no exception")
     }
+    :rethrown(thrown) => {
+      fate = @fates.get(thrown) else refuse(:bad_trace, "step {thrown} isn't an earlier throw")
+      if fate is :held { refuse(:bad_trace, "an open call holds exception {thrown}") }
+    }
     :call(_) | :line(_) | :set(_, _) | :thrown(_) => {}
   }
 }
@@ -92,7 +97,7 @@ fn needs_open_call(event: Event) -> Bool {
   match event {
     :call(_) => false
     :set(name, _) => not name.is_global
-    :line(_) | :returned(_) | :thrown(_) | :unwound | :caught => true
+    :line(_) | :returned(_) | :thrown(_) | :unwound | :caught | :rethrown(_) => true
   }
 }
 
@@ -107,7 +112,7 @@ fn written_by(event: Event, frame: Int) -> List<Variable> {
     :set(name, _) => [
       Variable { frame: if name.is_global { outside } else { frame }, name: name.text },
     ]
-    :line(_) | :returned(_) | :thrown(_) | :unwound | :caught => []
+    :line(_) | :returned(_) | :thrown(_) | :unwound | :caught | :rethrown(_) => []
   }
 }
 
@@ -126,6 +131,10 @@ fn record_fates(edit fates: Fates, places: [Place], event: Event) {
       if caller.frame == outside { fates.set(before.held, :escaped) }
     }
     :caught => fates.set(before.held, :caught(step))
+    :rethrown(thrown) => {
+      if before.held != no_exception { fates.set(before.held, :replaced(step)) }
+      fates.set(thrown, :held)
+    }
     :call(_) | :line(_) | :set(_, _) | :returned(_) => {}
   }
 }

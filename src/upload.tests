@@ -25,7 +25,7 @@ expect Limits {} == Limits { steps: 1_000_000, arguments: 1_000_000, bytes: 64 *
 
 test "an exception's events need an open call" {
   start = each("", "call f a:1\nthrow A\nunwind\n")
-  expect outcome(start + each("throw A", "unwind", "catch"))
+  expect outcome(start + each("throw A", "unwind", "catch", "rethrow 2"))
     == "error bad_trace line {start.lines().size + 1}: no call is open"
 }
 
@@ -43,4 +43,16 @@ test "only a call that holds an exception can be unwound or catch, and it can't 
 
   expect outcome("call f a:1\ncall g a:5\nthrow A\nunwind\nreturn")
     == "error bad_trace line 5: the running call holds exception 3"
+}
+
+test "only an earlier throw can be rethrown" {
+  step = each(0, 1, 3, 4, 5, 6, 7, Int.max_value())
+  expect outcome("call f a:1\nthrow A\ncatch\nrethrow 2\ncatch\nrethrow {step}\nthrow B")
+    == "error bad_trace line 6: step {step} isn't an earlier throw"
+}
+
+test "an exception can't be rethrown while any open call holds it" {
+  calls = each(0, 1, 2)
+  expect outcome("call f a:1\nthrow A\n{"call f a:1\n".repeat(calls)}rethrow 2")
+    == "error bad_trace line {calls + 3}: an open call holds exception 2"
 }
