@@ -4,6 +4,31 @@ import ./request
 import ./session
 import ./upload { Upload }
 
+// A run that handles one exception, and dies of another after a cleanup and a rethrow.
+pub const failed_run = """
+  call main a:1
+  call get a:10 k="x"
+  throw KeyError "x"
+  unwind
+  catch
+  line 2
+  call div a:20 n=1
+  line 21
+  call div a:20 n=0
+  throw Zero "by 0"
+  unwind
+  call close a:30
+  return
+  unwind
+  catch
+  rethrow 10
+  unwind
+  """
+
+// The rows of those two exceptions.
+pub const handled_row = `exception 3 caught 5 KeyError "x"`
+pub const fatal_row = `exception 10 uncaught Zero "by 0"`
+
 // Returns the reply.
 pub fn send_trace(edit debugger: Debugger, trace: Str) -> Text {
   var upload = Upload.new()

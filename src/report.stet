@@ -94,14 +94,16 @@ pub fn stop_notice(debugger: Debugger, stop: Stop) -> Text {
   "{stop_rows(debugger)}stopped {reason}\n"
 }
 
-// The current position, and the watched variables.
+// The current position, its exception, and the watched variables.
 fn stop_rows(debugger: Debugger) -> Text {
   claim succeeds
     and result.bytes
       == position_rows(debugger.trace, debugger.step).bytes
+        + exception_row_at(debugger.trace, debugger.step).bytes
         + debugger.watches.flat_map(name => watch_row(debugger, name).bytes)
 
   var rows = position_rows(debugger.trace, debugger.step)
+  rows.add(exception_row_at(debugger.trace, debugger.step))
   for name in debugger.watches { rows.add(watch_row(debugger, name)) }
 
   rows
@@ -121,6 +123,12 @@ fn position_rows(trace: Trace, step: Int) -> Text {
   rows.add("\n")
   if step > 0 { rows.add("event {trace.events[step - 1]}\n") }
   rows
+}
+
+// It's empty if the step has no exception.
+fn exception_row_at(trace: Trace, step: Int) -> Text {
+  thrown = trace.exception_at(step) else return ""
+  "{exception_row(trace, thrown)}\n"
 }
 
 fn exception_row(trace: Trace, thrown: Int) -> Text {

@@ -1,5 +1,5 @@
 import ./debugger { max_watches }
-import ./helpers { ask, loaded, stop_after }
+import ./helpers { ask, failed_run, fatal_row, loaded, notice_after, stop_after }
 import ./session
 
 const nested = """
@@ -168,4 +168,28 @@ test "watches are limited" {
   for index in 0..max_watches { expect ask(edit debugger, "watch v{index}") == "ok" }
   expect ask(edit debugger, "watch n").starts_with("error limit ")
   expect ask(edit debugger, "watch v0") == "ok"
+}
+
+test "a stop shows the exception that left the last call, but not one that a caller holds" {
+  var debugger = loaded(failed_run)
+  expect notice_after(edit debugger, "continue")
+    == "at 17 depth 0 | event unwind | {fatal_row} | stopped end"
+  expect ask(edit debugger, "goto 12") == "at 12 depth 3 in close a:30 | event call close a:30 | ok"
+  expect ask(edit debugger, "stack")
+    == "frame 0 close a:30 | frame 1 div a:21 holding 10 | frame 2 main a:2 | ok 3 of 3 frames"
+  _ = ask(edit debugger, "goto 2")
+  expect ask(edit debugger, "exceptions") == "ok 0 of 0 exceptions"
+}
+
+test "the exception's row comes before the watches, and `changed` never shows it" {
+  var debugger = loaded("call f a:1\nthrow A\nset x 1\nunwind\nset ::y 2")
+  _ = ask(edit debugger, "watch x")
+  expect ask(edit debugger, "goto 3")
+    == "at 3 depth 1 in f a:1 | event set x 1 | exception 2 uncaught A | watch x 1 | ok"
+  expect ask(edit debugger, "goto 5") == "at 5 depth 0 | event set ::y 2 | watch x unset | ok"
+
+  debugger = loaded("call f a:1\nthrow A\nset x 1\nline 2")
+  _ = ask(edit debugger, "goto 4")
+  expect ask(edit debugger, "changed x")
+    == "at 3 depth 1 in f a:1 | event set x 1 | ok step 3 from unset to 1"
 }

@@ -45,6 +45,7 @@ data Snapshot {
   globals: Map<Word, Sample> = Map(),
   event: Text = "",
   fates: Map<Int, Text> = Map(),  // of the exceptions so far, if the trace ended here
+  given_up: Int? = none,          // the exception that this event caught or unwound
 }
 
 // Gives the running call an exception, at the step `id`.
@@ -58,7 +59,7 @@ fn Snapshot.recent_throw(self, back: Int) -> Int? { @fates.keys().get(@fates.siz
 
 // Returns none for something that can't happen next.
 fn Snapshot.after(self, happening: Happening, id: Int) -> Snapshot? {
-  var next = copy self
+  var next = Snapshot { ..self, given_up: none }
   match happening {
     :call(function, x, y) => {
       var frame = Frame { id, function, line: 0, locals: Map() }
@@ -100,11 +101,13 @@ fn Snapshot.after(self, happening: Happening, id: Int) -> Snapshot? {
     :unwind => {
       passed = try next.stack.remove(0).held
       if not next.stack.is_empty() { next.hold(passed, id) }
+      next.given_up = passed
       next.event = "unwind"
     }
     :handle => {
       handled = try next.stack[0].held.take()
       next.fates[handled] = "caught {id}"
+      next.given_up = handled
       next.event = "catch"
     }
     :rethrow(back) => {
@@ -304,6 +307,13 @@ fn Model.exception_row(self, thrown: Int) -> Text {
   "exception {thrown} {@fate(thrown)} {@run[thrown].event.trim_prefix("throw ")}"
 }
 
+// The position, and its exception if it has one.
+fn Model.situation(self, step: Int) -> Text {
+  now = @run[step]
+  thrown = (now.given_up else now.stack.first()?.held) else return @position(step)
+  "{@position(step)} | {@exception_row(thrown)}"
+}
+
 fn Model.last_change(self, mention: Mention, level: Int, step: Int) -> Text {
   (name, owner) = (mention.word, @run[step].owner(mention, level))
   for earlier in reverse 0..step {
@@ -367,13 +377,13 @@ test "a wandering session stops where the model does, and shows what it does" (
 ) {
   model = Model.new(run, traps)
   var debugger = model.debugger(), step = Sim.below(model.run.size)
-  expect ask(edit debugger, "goto {step}") == "{model.position(step)} | ok"
+  expect ask(edit debugger, "goto {step}") == "{model.situation(step)} | ok"
   model.expect_same_view(edit debugger, step)
 
   for (move, is_back) in moves.first_items(12) {
     (stop, reason) = model.travel(step, move, if is_back { -1 } else { 1 })
     expect notice_after(edit debugger, move.request(is_back))
-      == "{model.position(stop)} | stopped {reason}"
+      == "{model.situation(stop)} | stopped {reason}"
     step = stop
     model.expect_same_view(edit debugger, step)
   }
@@ -392,10 +402,10 @@ type Deed =
 
 type Deeds = List<Deed> where it.size <= 30
 
-// The current position, and the watched variables.
+// The current position, its exception, and the watched variables.
 fn Model.stop_rows(self) -> Text {
   rows = @watches.map(name => " | watch {name.spelling()} {shown(@run[@step].visible(name))}")
-  @position(@step) + rows.join("")
+  @situation(@step) + rows.join("")
 }
 
 fn Model.breakpoint_rows(self) -> Text {
@@ -507,7 +517,7 @@ fn explore(run: [Happening], steps: Int) {
   var debugger = model.debugger()
   if steps == 0 {
     for step in 1..=run.size {
-      debugger.go_to(step)
+      expect ask(edit debugger, "goto {step}") == "{model.situation(step)} | ok"
       model.expect_same_exceptions(edit debugger, step)
     }
 

@@ -177,6 +177,16 @@ pub fn Trace.stack(self, step: Int) -> List<Int> {
 
 // ## Exceptions
 
+// Returns the exception that the step's event caught or unwound, or else the one that the running
+// call holds.
+pub fn Trace.exception_at(self, step: Int) -> Int? {
+  require 0 <= step <= @last_step()
+
+  is_given_up = step > 0 and @events[step - 1] is :caught | :unwound
+  held = @places[if is_given_up { step - 1 } else { step }].held
+  if held == no_exception { none } else { held }
+}
+
 pub fn Trace.exception_of(self, thrown: Int) -> read Exception {
   :thrown(exception) = @events[thrown - 1] else panic("an exception is the step of a throw")
   exception

@@ -1,4 +1,4 @@
-import ./helpers { ask, loaded, stop_after }
+import ./helpers { ask, failed_run, fatal_row, loaded, notice_after, stop_after }
 
 const recursive = """
   call main a:1
@@ -93,4 +93,16 @@ test "stepping over a recursive call that's unwound comes back to the same frame
   expect ask(edit debugger, "stack") == "frame 0 f a:1 holding 5 | ok 1 of 1 frames"
   expect stop_after(edit debugger, "next back") == "2 arrived"
   expect ask(edit debugger, "stack") == "frame 0 f a:1 holding 2 | ok 1 of 1 frames"
+}
+
+test "a move that ends at an unwind shows the exception" {
+  var debugger = loaded(failed_run)
+  _ = ask(edit debugger, "goto 8")
+  expect notice_after(edit debugger, "next")
+    == "at 11 depth 2 in div a:21 | event unwind | {fatal_row} | stopped arrived"
+  expect ask(edit debugger, "print n") == "ok 1"
+  expect notice_after(edit debugger, "next back")
+    == "at 8 depth 2 in div a:21 | event line 21 | stopped arrived"
+  expect notice_after(edit debugger, "finish")
+    == "at 14 depth 1 in main a:2 | event unwind | {fatal_row} | stopped arrived"
 }
