@@ -79,6 +79,12 @@ pub fn Debugger.go_to(edit self, step: Int) {
   @step = step
 }
 
+pub fn Debugger.go_to_failure(edit self) {
+  require not @is_traveling()
+
+  @step = @trace.fates.last_uncaught() else refuse(:missing, "no exception is uncaught")
+}
+
 // ## Looking
 
 // Level 0 is the innermost frame. It's there even when no call is open, for looking at globals.

@@ -3,6 +3,8 @@
 // `held` and `escaped` are both uncaught. One that has escaped left the outermost call.
 pub type Fate = held | escaped | caught(step: Int) | replaced(step: Int)
 
+pub fn Fate.is_uncaught(self) -> Bool { self is :held | :escaped }
+
 pub Fate is Shown {
   fn text(self) -> Text {
     match self {
@@ -35,6 +37,11 @@ pub fn Fates.get(self, thrown: Int) -> Fate? { @entries[try @index_of(thrown)].f
 // How many exceptions were thrown at or before `step`.
 pub fn Fates.count_by(self, step: Int) -> Int {
   @entries.partition_point(entry => entry.thrown <= step)
+}
+
+// Returns the step of the latest throw whose exception is uncaught.
+pub fn Fates.last_uncaught(self) -> Int? {
+  @entries.last_where(entry => entry.fate.is_uncaught())?.thrown
 }
 
 fn Fates.index_of(self, thrown: Int) -> Int? {

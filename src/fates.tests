@@ -1,4 +1,4 @@
-import ./helpers { ask, loaded }
+import ./helpers { ask, failed_run, fatal_row, handled_row, loaded, send_trace }
 
 const replacements = """
   call f a:1
@@ -13,7 +13,8 @@ const replacements = """
 
 test "exceptions are listed latest first, each with its fate in the whole trace" {
   var debugger = loaded(replacements)
-  _ = ask(edit debugger, "goto 8")
+  expect ask(edit debugger, "failure")
+    == "at 8 depth 1 in f a:1 | event throw D | exception 8 uncaught D | ok"
   expect ask(edit debugger, "exceptions")
     == "exception 8 uncaught D | exception 6 replaced 8 C | exception 4 caught 5 B 1 | "
       + "exception 2 replaced 7 A | ok 4 of 4 exceptions"
@@ -50,4 +51,43 @@ test "a rethrow undoes a catch, a replacement or an escape, and the fate is what
   expect row_after(["unwind", "call g a:5", "rethrow 2", "catch"]) == "exception 2 caught 6 A"
   expect row_after(["call g a:5", "throw B", "catch", "return", "rethrow 4"])
     == "exception 2 replaced 7 A"
+}
+
+test "`failure` goes to where the uncaught exception was first thrown" {
+  var debugger = loaded(failed_run)
+  _ = ask(edit debugger, "watch n")
+  expect ask(edit debugger, "failure")
+    == `at 10 depth 3 in div a:20 | event throw Zero "by 0" | ` + "{fatal_row} | watch n 0 | ok"
+  expect ask(edit debugger, "stack")
+    == "frame 0 div a:20 holding 10 | frame 1 div a:21 | frame 2 main a:2 | ok 3 of 3 frames"
+  expect ask(edit debugger, "exceptions") == "{fatal_row} | {handled_row} | ok 2 of 2 exceptions"
+}
+
+test "of several uncaught exceptions, the failure is the one thrown last, not rethrown last" {
+  var debugger = loaded("call f a:1\nthrow A\ncatch\nthrow B\ncall g a:5\nrethrow 2")
+  expect ask(edit debugger, "failure").starts_with("at 4 ")
+}
+
+test "a run that catches every exception has no failure" {
+  var debugger = loaded(failed_run.lines()[..15].join("\n"))
+  _ = ask(edit debugger, "goto 10")
+  expect ask(edit debugger, "failure") == "error missing no exception is uncaught"
+  expect ask(edit debugger, "where")
+    == `at 10 depth 3 in div a:20 | event throw Zero "by 0" | exception 10 caught 15 Zero "by 0" | ok`
+}
+
+test "an impossible upload names its line, and leaves the failure where it was" {
+  var debugger = loaded(failed_run)
+  for trace in [
+    "throw A",
+    "call f a:1\ncatch",
+    "call f a:1\nthrow A\nreturn",
+    "call f a:1\nrethrow 1",
+    "call f a:1\nthrow A\ncall g a:5\nunwind",
+    "call f a:1\nthrow A\ncall g a:5\nrethrow 2",
+  ] {
+    expect send_trace(edit debugger, trace)
+      .starts_with("error bad_trace line {trace.lines().size}: ")
+    expect ask(edit debugger, "failure").starts_with("at 10 ")
+  }
 }

@@ -19,6 +19,7 @@ pub type Request =
   | upload
   | query(Query)
   | go_to(step: Int)
+  | go_to_failure
   | move(Stride, Direction)
   | interrupt
   | add_breakpoint(Breakpoint)
@@ -36,6 +37,7 @@ const usages: List<Text> = [
   "continue [back]",
   "interrupt",
   "goto STEP",
+  "failure",
   "where",
   "stack [SKIP]",
   "locals [FRAME [SKIP]]",
@@ -64,6 +66,7 @@ pub fn parse(line: [u8]) -> Request {
     [name, "back"] if stride_named(name) is some(stride) => :move(stride, :backward)
     ["interrupt"] => :interrupt
     ["goto", step] => :go_to(parse_count(step))
+    ["failure"] => :go_to_failure
     ["where"] => :query(:position)
     ["stack"] | ["stack", _] => :query(:stack(count_at(words, 1)))
     ["locals", ..] if words.size <= 3 => :query(:locals(count_at(words, 1), count_at(words, 2)))

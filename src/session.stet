@@ -86,6 +86,10 @@ pub fn respond(edit debugger: Debugger, request: Request) -> Action {
       debugger.go_to(step)
       :reply(report.answer(debugger, :position))
     }
+    :go_to_failure => {
+      debugger.go_to_failure()
+      :reply(report.answer(debugger, :position))
+    }
     :move(stride, direction) => {
       debugger.depart(stride, direction)
       :reply("ok traveling\n")
@@ -137,6 +141,7 @@ spec fn has_right_watches(before: Debugger, request: Request, after: Debugger) -
 spec fn is_possible(debugger: Debugger, request: Request) -> Bool {
   match request {
     :go_to(step) => 0 <= step <= debugger.trace.events.size
+    :go_to_failure => debugger.trace.fates.last_uncaught() is not none
     :interrupt => false
     :add_breakpoint(_) => debugger.breakpoints.size < 256
     :delete_breakpoint(id) => any each in debugger.breakpoints { each.id == id }

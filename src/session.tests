@@ -393,6 +393,7 @@ type Deed =
   | travel(Move, is_back: Bool)
   | interrupt_after(Move, is_back: Bool, steps: Small)
   | jump(u8)
+  | failure
   | add(Trap)
   | delete(id: Small)
   | watch(Mention)
@@ -442,6 +443,16 @@ fn Model.perform(edit self, edit debugger: Debugger, deed: Deed) {
         expect reply == "{@stop_rows()} | ok"
       } else {
         expect reply == "error missing the last step is {step - 1}"
+      }
+    }
+    :failure => {
+      reply = ask(edit debugger, "failure")
+      throws = @run[@run.size - 1].fates.keys()
+      if throws.filter(each => @fate(each) == "uncaught").max() is some(thrown) {
+        @step = thrown
+        expect reply == "{@stop_rows()} | ok"
+      } else {
+        expect reply == "error missing no exception is uncaught"
       }
     }
     :add(trap) => {
@@ -513,8 +524,9 @@ test "a move from any step stops at the same place, however it's sliced" (run: R
 
 // Tries every way to go on from `run` for that many more steps.
 fn explore(run: [Happening], steps: Int) {
-  model = Model.new(run, [])
+  var model = Model.new(run, [])
   var debugger = model.debugger()
+  model.perform(edit debugger, :failure)
   if steps == 0 {
     for step in 1..=run.size {
       expect ask(edit debugger, "goto {step}") == "{model.situation(step)} | ok"
@@ -551,7 +563,7 @@ test "every short run of calls and exceptions is refused or shown as in the mode
 const vocabulary = """
   step next finish continue back interrupt goto where stack locals globals print changed watch unwatch
   break line call change if and or == < delete breakpoints x ::x x.c:0 0 1 9223372036854775807 "a"
-  exceptions
+  exceptions failure
   """
 
 test "any words get a reply, and a refusal changes nothing" (run: Run, lines: List<List<u8>>) {

@@ -63,6 +63,7 @@ test "while traveling, every other request is refused" {
     "changed n",
     "exceptions",
     "goto 1",
+    "failure",
     "step",
     "upload",
     "quit",
