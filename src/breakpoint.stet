@@ -1,14 +1,29 @@
 // Where a travel has to stop. That depends only on the step, so it's the same in both directions.
 import ./condition { Condition }
+import ./event { Exception }
 import ./refusal { refuse }
 import ./syntax { Location, Name, parse_location, parse_name }
 import ./trace { Trace, is_change, named }
 
-pub type Site = line(Location) | call(function: Text) | change(Name)
+pub type Site =
+  | line(Location)
+  | call(function: Text)
+  | change(Name)
+  | thrown(TypePattern)
+  | uncaught(TypePattern)
+  | caught(TypePattern)
+
+// An exception's type as the trace spells it, or `*` for any.
+pub data TypePattern { text: Text }
+
+fn TypePattern.matches(self, exception: Exception) -> Bool {
+  @text == "*" or @text == exception.type_name
+}
 
 pub data Breakpoint { site: Site, condition: Condition? }
 
-pub const usage = "break (line FILE:LINE | call FUNCTION | change NAME) [if CONDITION]"
+pub const usage = "break (line FILE:LINE | call FUNCTION | change NAME | "
+  + "throw TYPE | uncaught TYPE | catch TYPE) [if CONDITION]"
 
 pub fn parse(words: [Str]) -> Breakpoint {
   match words {
@@ -26,6 +41,9 @@ fn parse_site(words: [Str]) -> Site {
     ["line", location] => :line(parse_location(location))
     ["call", function] => :call(function)
     ["change", name] => :change(parse_name(name))
+    ["throw", text] => :thrown(TypePattern { text })
+    ["uncaught", text] => :uncaught(TypePattern { text })
+    ["catch", text] => :caught(TypePattern { text })
     else => refuse(:syntax, "expected {usage}")
   }
 }
@@ -36,6 +54,9 @@ pub Breakpoint is Shown {
       :line(location) => "line {location}"
       :call(function) => "call {function}"
       :change(name) => "change {name}"
+      :thrown(pattern) => "throw {pattern.text}"
+      :uncaught(pattern) => "uncaught {pattern.text}"
+      :caught(pattern) => "catch {pattern.text}"
     }
 
     if @condition is some(required) { "{site} if {required}" } else { site }
@@ -63,7 +84,16 @@ spec fn Site.is_reached(self, trace: Trace, step: Int) -> Bool {
     }
     :call(function) => event is :call(call) and call.function == function
     :change(name) => is_change(trace, named(trace, name, place.frame, step), step)
+    :thrown(pattern) => is_throw_of(pattern, trace, step)
+    :uncaught(pattern) => is_throw_of(pattern, trace, step) and trace.fate_of(step).is_uncaught()
+    :caught(pattern) =>
+      event is :caught and is_throw_of(pattern, trace, trace.places[step - 1].held)
   }
+}
+
+spec fn is_throw_of(pattern: TypePattern, trace: Trace, step: Int) -> Bool {
+  trace.events.get(step - 1) is some(:thrown(exception))
+    and (pattern.text == "*" or pattern.text == exception.type_name)
 }
 
 pub fn Breakpoint.is_hit(self, trace: Trace, step: Int) -> Bool {
@@ -85,6 +115,11 @@ fn Site.is_at(self, trace: Trace, step: Int) -> Bool {
     (:change(name), :set(_, _) | :call(_)) => {
       trace.changes_at(trace.resolve(name, place.frame, step), step)
     }
+    (:thrown(pattern), :thrown(exception)) => pattern.matches(exception)
+    (:uncaught(pattern), :thrown(exception)) => {
+      pattern.matches(exception) and trace.fate_of(step).is_uncaught()
+    }
+    (:caught(pattern), :caught) => pattern.matches(trace.exception_of(trace.places[step - 1].held))
     else => false
   }
 }

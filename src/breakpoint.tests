@@ -1,5 +1,7 @@
 import ./debugger { max_breakpoints }
-import ./helpers { ask, loaded, stop_after }
+import ./helpers {
+  ask, failed_run, fatal_row, handled_row, loaded, notice_after, send_trace, stop_after,
+}
 import ./session
 
 const run = """
@@ -97,4 +99,38 @@ test "the more comparisons a condition has, the shorter a slice of travel is" {
   _ = ask(edit debugger, "continue")
   expect session.travel_on(edit debugger) is none
   expect 0 < debugger.step <= 64
+}
+
+test "a travel stops at throws and catches, but not at a rethrow, whichever way it goes" {
+  var debugger = loaded(failed_run)
+  for site in ["throw *", "uncaught *", "catch Zero"] { _ = ask(edit debugger, "break {site}") }
+  expect notice_after(edit debugger, "continue")
+    == `at 3 depth 2 in get a:10 | event throw KeyError "x" | `
+      + "{handled_row} | stopped breakpoint 1"
+  expect stop_after(edit debugger, "continue") == "10 breakpoint 1 2"
+  expect notice_after(edit debugger, "continue")
+    == "at 15 depth 1 in main a:2 | event catch | {fatal_row} | stopped breakpoint 3"
+  expect stop_after(edit debugger, "continue") == "17 end"
+  expect stop_after(edit debugger, "continue back") == "15 breakpoint 3"
+  expect stop_after(edit debugger, "continue back") == "10 breakpoint 1 2"
+}
+
+test "a breakpoint on exceptions takes a condition, is listed, and stays through an upload" {
+  var debugger = loaded(failed_run)
+  for site in ["throw * if n == 0", "uncaught KeyError"] { _ = ask(edit debugger, "break {site}") }
+  expect stop_after(edit debugger, "continue") == "10 breakpoint 1"
+  expect ask(edit debugger, "breakpoints")
+    == "breakpoint 1 throw * if n == 0 | breakpoint 2 uncaught KeyError | ok 2 breakpoints"
+  expect ask(edit debugger, "break {each("throw", "uncaught", "catch")}")
+    .starts_with("error syntax ")
+
+  _ = send_trace(edit debugger, failed_run.lines()[..4].join("\n"))
+  expect stop_after(edit debugger, "continue") == "3 breakpoint 2"
+}
+
+test "a type matches only as it's spelled, and only a bare * is a wildcard, and only for types" {
+  var debugger = loaded(failed_run)
+  site = each(`throw "Zero"`, "throw zero", "uncaught Z*", `catch "*"`, "call *")
+  expect ask(edit debugger, "break {site}") == "ok breakpoint 1"
+  expect stop_after(edit debugger, "continue") == "17 end"
 }

@@ -197,7 +197,14 @@ fn Snapshot.satisfies(self, checks: [Check]) -> Bool {
   holds
 }
 
-type Spot = line(file: Word, line: Small) | call(Word) | change(Mention)
+// Where an exception's type is none, it's written `*`.
+type Spot =
+  | line(file: Word, line: Small)
+  | call(Word)
+  | change(Mention)
+  | throw(Word?)
+  | uncaught(Word?)
+  | handle(Word?)
 
 data Trap { spot: Spot, checks: Checks }
 
@@ -206,6 +213,9 @@ fn Trap.spelling(self) -> Text {
     :line(file, line) => "line {file}.c:{line}"
     :call(function) => "call {function}"
     :change(name) => "change {name.spelling()}"
+    :throw(kind) => "throw {kind?.name else "*"}"
+    :uncaught(kind) => "uncaught {kind?.name else "*"}"
+    :handle(kind) => "catch {kind?.name else "*"}"
   }
 
   for index, check in @checks {
@@ -250,6 +260,10 @@ fn Model.is_change(self, name: Word, owner: Int?, step: Int) -> Bool {
   step > 0 and @run[step].value(name, owner) != @run[step - 1].value(name, owner)
 }
 
+fn Model.is_throw(self, kind: Word?, step: Int) -> Bool {
+  @run[step].event.starts_with("throw {kind?.name else ""}")
+}
+
 fn Model.is_caught(self, trap: Trap, step: Int) -> Bool {
   now = @run[step]
   is_there = match trap.spot {
@@ -257,6 +271,10 @@ fn Model.is_caught(self, trap: Trap, step: Int) -> Bool {
       now.event.cut(' ').0 is "call" | "line" and now.stack[0].source() == "{file} {file}.c:{line}"
     :call(function) => now.event.starts_with("call {function} ")
     :change(name) => @is_change(name.word, now.owner(name, 0), step)
+    :throw(kind) => @is_throw(kind, step)
+    :uncaught(kind) => @is_throw(kind, step) and @fate(step) == "uncaught"
+    :handle(kind) =>
+      now.event == "catch" and now.given_up is some(thrown) and @is_throw(kind, thrown)
   }
 
   is_there and now.satisfies(trap.checks)
@@ -522,6 +540,14 @@ test "a move from any step stops at the same place, however it's sliced" (run: R
   }
 }
 
+// Continues to the end and back to the start, with a breakpoint at that spot.
+fn Model.sweep(edit self, edit debugger: Debugger, spot: Spot) {
+  @perform(edit debugger, :add(Trap { spot, checks: [] }))
+  @perform(edit debugger, :jump(0))
+  while @step < @run.size - 1 { @perform(edit debugger, :travel(:run_on, false)) }
+  while @step > 0 { @perform(edit debugger, :travel(:run_on, true)) }
+}
+
 // Tries every way to go on from `run` for that many more steps.
 fn explore(run: [Happening], steps: Int) {
   var model = Model.new(run, [])
@@ -533,14 +559,16 @@ fn explore(run: [Happening], steps: Int) {
       model.expect_same_exceptions(edit debugger, step)
     }
 
+    for spot in [Spot.uncaught(none), :handle(:x), :throw(:y)] { model.sweep(edit debugger, spot) }
     return
   }
 
   now = model.run[run.size]
+  kind = Word.all[now.fates.size % 2]
   choices: List<(Happening, Text)> = [
     (:call(:x, none, none), "call x x.c:0"),
     (:leave(none), "return"),
-    (:throw(:x, none), "throw x"),
+    (:throw(kind, none), "throw {kind}"),
     (:unwind, "unwind"),
     (:handle, "catch"),
     (:rethrow(0), "rethrow {now.recent_throw(0) else 0}"),
@@ -556,14 +584,14 @@ fn explore(run: [Happening], steps: Int) {
   }
 }
 
-test "every short run of calls and exceptions is refused or shown as in the model" {
+test "every short run of calls and exceptions is refused, or shown and crossed as in the model" {
   explore([], 7)
 }
 
 const vocabulary = """
   step next finish continue back interrupt goto where stack locals globals print changed watch unwatch
   break line call change if and or == < delete breakpoints x ::x x.c:0 0 1 9223372036854775807 "a"
-  exceptions failure
+  exceptions failure throw uncaught catch *
   """
 
 test "any words get a reply, and a refusal changes nothing" (run: Run, lines: List<List<u8>>) {
