@@ -126,10 +126,39 @@ fn browse_most_variables(edit client: Client) {
   client.ask("changed variable0", "ok step 2 from unset")
 }
 
+// Each throw replaces the last, in as many steps as a trace can have, and nearly as many bytes.
+fn most_exceptions() -> Text {
+  "call main a.c:1\n" + "throw Error \"{"x".repeat(52)}\"\n".repeat(max_steps - 1)
+}
+
+fn browse_most_exceptions(edit client: Client) {
+  client.ask("upload\n{most_exceptions()}end", "ok 1000000 steps")
+  client.ask("break uncaught *", "ok breakpoint")
+  client.travel("continue", "stopped breakpoint")
+  client.ask("exceptions 999900", "ok 99 of 999999 exceptions")
+  client.travel("continue back", "stopped start")
+  client.ask("failure", "ok")
+  client.ask("exceptions", "ok 100 of 999999 exceptions")
+}
+
+// Every call of a deep recursion holds an exception, and the innermost rethrows its own many times.
+// Searching the stack at each rethrow would take minutes.
+fn browse_most_holders(edit client: Client) {
+  calls = max_steps / 5
+  descent = "call f a.c:1\nthrow Error\n".repeat(calls)
+  rethrows = "catch\nrethrow {2 * calls}\n".repeat(calls)
+  client.ask("upload\n{descent}{rethrows}{"unwind\n".repeat(calls)}end", "ok 1000000 steps")
+  client.travel("next", "stopped breakpoint")
+  client.ask("stack", "ok 100 of {calls} frames")
+  client.ask("failure", "ok")
+  client.ask("exceptions", "ok 100 of {calls} exceptions")
+}
+
 fn survive_short_memory(edit client: Client) {
   client.ask("upload\ncall main a.c:1 n=5\nend", "ok 1 steps")
   client.ask("goto 1", "ok")
   client.ask("upload\n{runaway_recursion()}end", "error full ")
+  client.ask("upload\n{most_exceptions()}end", "error full ")
   client.ask("print n", "ok 5")
   client.ask("upload\ncall main a.c:1\nreturn\nend", "ok 2 steps")
 }
@@ -250,6 +279,12 @@ fn main() {
     browse_deepest_stack(edit client)
     interrupt_slowest_travel(edit client, edit other)
     upload_while_traveling(edit client)
+  })
+
+  with_server(port, "3G", () => {
+    var client = Client.new(port)
+    browse_most_exceptions(edit client)
+    browse_most_holders(edit client)
   })
 
   with_server(port, "300M", () => {
