@@ -1,4 +1,5 @@
 // Where a travel has to stop. That depends only on the step, so it's the same in both directions.
+import hint
 import ./condition { Condition }
 import ./event { Exception }
 import ./refusal { refuse }
@@ -115,9 +116,17 @@ fn Site.is_at(self, trace: Trace, step: Int) -> Bool {
     (:change(name), :set(_, _) | :call(_)) => {
       trace.changes_at(trace.resolve(name, place.frame, step), step)
     }
-    (:thrown(pattern), :thrown(exception)) => pattern.matches(exception)
+    (_, :thrown(_) | :caught) => @is_at_exception(trace, step)
+    else => false
+  }
+}
+
+fn Site.is_at_exception(self, trace: Trace, step: Int) -> Bool {
+  hint.no_inline()  // Inlined, it slows the testing of other breakpoints by up to half.
+  match (self, trace.events[step - 1]) {
+    (:thrown(pattern), :thrown(exception)) => pattern.matches(exception.value)
     (:uncaught(pattern), :thrown(exception)) => {
-      pattern.matches(exception) and trace.fate_of(step).is_uncaught()
+      pattern.matches(exception.value) and trace.fate_of(step).is_uncaught()
     }
     (:caught(pattern), :caught) => pattern.matches(trace.exception_of(trace.places[step - 1].held))
     else => false

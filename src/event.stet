@@ -6,15 +6,15 @@ import ./value { Value }
 pub data Argument { name: Text, value: Value }
 pub data Call { function: Text, location: Location, arguments: List<Argument> }
 
-pub data Exception { type_name: Text, value: Value? }
+pub data Exception { type_name: Text, carried: Value? }
 
-// Calls are boxed to keep the other events small.
+// Calls and exceptions are boxed to keep the other events small.
 pub type Event =
   | call(Box<Call>)
   | line(Int)
   | set(name: Name, value: Value)
   | returned(Value?)
-  | thrown(Exception)
+  | thrown(Box<Exception>)
   | unwound
   | caught
   | rethrown(thrown: Int)
@@ -31,8 +31,9 @@ fn parse(words: [Str]) -> Event {
     ["set", name, written] => :set(parse_name(name), value.parse(written))
     ["return"] => :returned(none)
     ["return", answer] => :returned(value.parse(answer))
-    ["throw", type_name] => :thrown(Exception { type_name, value: none })
-    ["throw", type_name, carried] => :thrown(Exception { type_name, value: value.parse(carried) })
+    ["throw", type_name] => :thrown(Box.of(Exception { type_name, carried: none }))
+    ["throw", type_name, carried] =>
+      :thrown(Box.of(Exception { type_name, carried: value.parse(carried) }))
     ["unwind"] => :unwound
     ["catch"] => :caught
     ["rethrow", thrown] => :rethrown(parse_count(thrown))
@@ -72,7 +73,7 @@ pub Event is Shown {
       :set(name, written) => "set {name} {written}"
       :returned(some(answer)) => "return {answer}"
       :returned(none) => "return"
-      :thrown(exception) => "throw {exception}"
+      :thrown(exception) => "throw {exception.value}"
       :unwound => "unwind"
       :caught => "catch"
       :rethrown(thrown) => "rethrow {thrown}"
@@ -82,6 +83,6 @@ pub Event is Shown {
 
 pub Exception is Shown {
   fn text(self) -> Text {
-    if @value is some(carried) { "{@type_name} {carried}" } else { @type_name }
+    if @carried is some(carried) { "{@type_name} {carried}" } else { @type_name }
   }
 }

@@ -189,7 +189,7 @@ pub fn Trace.exception_at(self, step: Int) -> Int? {
 
 pub fn Trace.exception_of(self, thrown: Int) -> read Exception {
   :thrown(exception) = @events[thrown - 1] else panic("an exception is the step of a throw")
-  exception
+  exception.value
 }
 
 pub fn Trace.fate_of(self, thrown: Int) -> Fate {
