@@ -4,7 +4,7 @@ import ./condition { Condition }
 import ./event { Exception }
 import ./refusal { refuse }
 import ./syntax { Location, Name, parse_location, parse_name }
-import ./trace { Trace, is_change, named }
+import ./trace { Trace, holdings_match_replay, is_change, named, running_holds }
 
 pub type Site =
   | line(Location)
@@ -86,9 +86,9 @@ spec fn Site.is_reached(self, trace: Trace, step: Int) -> Bool {
     :call(function) => event is :call(call) and call.function == function
     :change(name) => is_change(trace, named(trace, name, place.frame, step), step)
     :thrown(pattern) => is_throw_of(pattern, trace, step)
-    :uncaught(pattern) => is_throw_of(pattern, trace, step) and trace.fate_of(step).is_uncaught()
+    :uncaught(pattern) => is_throw_of(pattern, trace, step) and trace.is_uncaught(step)
     :caught(pattern) =>
-      event is :caught and is_throw_of(pattern, trace, trace.places[step - 1].held)
+      event is :caught and is_throw_of(pattern, trace, running_holds(trace.events, step - 1))
   }
 }
 
@@ -102,6 +102,7 @@ pub fn Breakpoint.is_hit(self, trace: Trace, step: Int) -> Bool {
 
   claim result == @should_stop(trace, step)
 
+  proof if step > 0 { holdings_match_replay(trace, step - 1) }
   @site.is_at(trace, step) and (@condition?.holds(trace, step) else true)
 }
 

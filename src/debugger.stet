@@ -279,11 +279,11 @@ pub spec fn Debugger.is_right_stop(self, travel: Travel, stop: Stop) -> Bool {
   }
 }
 
-// Whether it's a `next` whose first step goes into a call, by its start or by its return.
+// Whether it's a `next` whose first step goes into a call, by its start or by its end.
 spec fn is_over_call(trace: Trace, travel: Travel) -> Bool {
   travel.stride is :over and match travel.direction {
     :forward => trace.events.get(travel.from) is some(:call(_))
-    :backward => trace.events.get(travel.from - 1) is some(:returned(_))
+    :backward => trace.events.get(travel.from - 1) is some(:returned(_) | :unwound)
   }
 }
 

@@ -19,13 +19,6 @@ pub spec fn replayed_stack(events: [Event], step: Int) -> [OpenCall] {
   }
 }
 
-// Whether an event can come next. While no call is open, only a call or a global's write can.
-pub spec fn Trace.can_happen(self, event: Event) -> Bool {
-  replayed_stack(@events, @events.size).size > 0
-    or event is :call(_)
-    or event is :set(name, _) and name.is_global
-}
-
 // Whether two places are the same but for the exception that's held.
 pub spec fn Place.is_at(self, other: Place) -> Bool {
   @frame == other.frame and @depth == other.depth and @line == other.line
@@ -36,16 +29,23 @@ spec fn follows(places: [Place], step: Int, event: Event) -> Bool {
   if not 0 < step < places.size { return false }
   (before, now) = (places[step - 1], places[step])
   match event {
-    :call(call) =>
-      now.frame == step and now.depth == before.depth + 1 and now.line == call.location.line
+    :call(call) => now.frame == step
+      and now.depth == before.depth + 1
+      and now.line == call.location.line
+      and now.held == no_exception
     :line(line) => before.frame != outside
       and now.frame == before.frame
       and now.depth == before.depth
       and now.line == line
+      and now.held == before.held
     :set(_, _) => now == before
     :returned(_) => outside < before.frame < step and now == places[before.frame - 1]
-    :thrown(_) | :caught | :rethrown(_) => now.is_at(before)
-    :unwound => outside < before.frame < step and now.is_at(places[before.frame - 1])
+    :thrown(_) => before.frame != outside and now.is_at(before) and now.held == step
+    :unwound => outside < before.frame < step
+      and now.is_at(places[before.frame - 1])
+      and now.held == if now.frame == outside { no_exception } else { before.held }
+    :caught => now.is_at(before) and now.held == no_exception
+    :rethrown(thrown) => before.frame != outside and now.is_at(before) and now.held == thrown
   }
 }
 
@@ -119,7 +119,7 @@ proof fn leaves_only_to_caller(trace: Trace, from: Int, to: Int) {
   decreases to
 
   spec frame = trace.places[from].frame
-  claim is_open(trace, frame, to) or trace.places[to] == trace.places[frame - 1]
+  claim is_open(trace, frame, to) or trace.places[to].is_at(trace.places[frame - 1])
 
   stack_matches_replay(trace, from)
   stack_matches_replay(trace, frame - 1)
@@ -130,7 +130,7 @@ proof fn leaves_only_to_caller(trace: Trace, from: Int, to: Int) {
   } else {
     leaves_only_to_caller(trace, from, to - 1)
 
-    // The frame was open a step earlier, so only its own return can have closed it.
+    // The frame was open a step earlier, so only its own return or unwind can have closed it.
     prove is_open(trace, frame, to - 1)
   }
 }
@@ -152,7 +152,7 @@ pub proof fn frames_rank_as_depths(trace: Trace, from: Int, to: Int) {
   spec (start, now) = (trace.places[from], trace.places[to])
   claim (now.frame == start.frame) == (now.depth == start.depth)
   claim (now.frame < start.frame) == (now.depth < start.depth)
-  claim if now.depth < start.depth { now == trace.places[start.frame - 1] }
+  claim if now.depth < start.depth { now.is_at(trace.places[start.frame - 1]) }
 
   stack_matches_replay(trace, from)
   stack_matches_replay(trace, to)

@@ -3,6 +3,7 @@ import ./debugger { Debugger, Numbered }
 import ./refusal { Refusal, refuse }
 import ./report
 import ./request { Request }
+import ./trace { Trace }
 import ./travel { Stop }
 import ./upload { Upload }
 
@@ -24,10 +25,12 @@ pub fn respond(edit debugger: Debugger, request: Request) -> Action {
   // A refused request changes nothing, and nor does looking.
   claim if fails or request is :query(_) { identical(debugger, old debugger) }
 
-  // No request changes the trace, and only `goto` changes the step by itself.
+  // No request changes the trace, and only `goto` and `failure` change the step by itself.
   claim identical(debugger.trace, old debugger.trace)
   claim if succeeds and request is :go_to(step) {
     debugger.step == step
+  } else if succeeds and request is :go_to_failure {
+    is_failure(debugger.trace, debugger.step)
   } else {
     debugger.step == old debugger.step
   }
@@ -46,7 +49,7 @@ pub fn respond(edit debugger: Debugger, request: Request) -> Action {
   }
 
   // A jump or an interruption shows where she is now, and a new breakpoint is given its own id.
-  claim if succeeds and request is :go_to(_) {
+  claim if succeeds and request is :go_to(_) | :go_to_failure {
     result == :reply(report.answer(debugger, :position))
   }
 
@@ -115,6 +118,13 @@ pub fn respond(edit debugger: Debugger, request: Request) -> Action {
   }
 }
 
+// Whether a step is the throw of the uncaught exception that was thrown last.
+spec fn is_failure(trace: Trace, step: Int) -> Bool {
+  trace.is_uncaught(step) and every other: Int {
+    if trace.is_uncaught(other) { other <= step }
+  }
+}
+
 spec fn has_right_breakpoints(before: Debugger, request: Request, after: Debugger) -> Bool {
   if request is :add_breakpoint(breakpoint) {
     return after.last_id == before.last_id + 1
@@ -141,7 +151,7 @@ spec fn has_right_watches(before: Debugger, request: Request, after: Debugger) -
 spec fn is_possible(debugger: Debugger, request: Request) -> Bool {
   match request {
     :go_to(step) => 0 <= step <= debugger.trace.events.size
-    :go_to_failure => debugger.trace.fates.last_uncaught() is not none
+    :go_to_failure => any thrown: Int { debugger.trace.is_uncaught(thrown) }
     :interrupt => false
     :add_breakpoint(_) => debugger.breakpoints.size < 256
     :delete_breakpoint(id) => any each in debugger.breakpoints { each.id == id }

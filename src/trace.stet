@@ -3,7 +3,7 @@
 // A frame is identified by the step of the call that opened it, which tells recursive calls apart.
 // So a frame's caller is whichever frame was running one step before that. Likewise, an
 // exception is identified by the step of its throw.
-part replay
+part replay, unwinding
 
 import ./event { Call, Event, Exception }
 import ./fates { Fate, Fates }
@@ -28,9 +28,16 @@ pub type Trace {
   writes: Writes = Writes.new(),
 }
   claim @places.size == @events.size + 1
-  claim @places[0].frame == outside and @places[0].depth == 0
+  claim @places[0].frame == outside and @places[0].depth == 0 and @places[0].held == no_exception
   claim every step in 0..@places.size { outside <= @places[step].frame <= step }
   claim every step in 1..@places.size { follows(@places, step, @events[step - 1]) }
+
+  claim is_possible_run(@events, @events.size)
+
+  // **Fates.** `fates` has exactly the exceptions that were thrown, and what last happened to each.
+  claim every thrown: Int {
+    @fates.recorded(thrown) == replayed_fate(@events, thrown, @events.size)
+  }
 
   // `writes` has exactly the steps that write each variable.
   claim every variable: Variable {
@@ -49,10 +56,21 @@ pub fn Trace.append(edit self, take event: Event) {
   claim succeeds == (old self).can_happen(old event)
   claim @events == if succeeds { old @events + [old event] } else { old @events }
 
-  proof stack_matches_replay(self, @events.size)
   @refuse_if_impossible(event)
 
   before = @places[@last_step()]
+  proof holdings_match_replay(self, @events.size)
+  proof if before.frame != outside { holdings_match_replay(self, before.frame - 1) }
+  proof past_is_kept(@events, event, @events.size)
+  prove every thrown: Int {
+    if thrown != no_exception {
+      replayed_holdings(@events, @events.size).count(held => held == thrown)
+        == if @fates.recorded(thrown) is some(:held) { 1 } else { 0 }
+    }
+  } by {
+    if thrown != no_exception { has_one_holder(@events, thrown, @events.size) }
+  }
+
   step = @last_step() + 1
   place = match event {
     :call(call) => Place { frame: step, depth: before.depth + 1, line: call.location.line }
@@ -75,6 +93,13 @@ pub fn Trace.append(edit self, take event: Event) {
 }
 
 fn Trace.refuse_if_impossible(self, event: Event) {
+  claim succeeds == @can_happen(event)
+
+  proof holdings_match_replay(self, @events.size)
+  proof if event is :rethrown(thrown) and thrown != no_exception {
+    has_one_holder(@events, thrown, @events.size)
+  }
+
   place = @places[@last_step()]
   if place.frame == outside and needs_open_call(event) { refuse(:bad_trace, "no call is open") }
 
@@ -118,6 +143,10 @@ fn written_by(event: Event, frame: Int) -> List<Variable> {
 
 // Records what the next event does to exceptions. `places` ends just before it.
 fn record_fates(edit fates: Fates, places: [Place], event: Event) {
+  proved require every thrown: Int {
+    if fates.recorded(thrown) is not none { thrown < places.size }
+  }
+
   step = places.size
   before = places[step - 1]
   match event {
@@ -160,18 +189,27 @@ pub fn Trace.stack(self, step: Int) -> List<Int> {
       and @places[at].line == replayed[level].line
   }
 
+  // **Holding.** Each of those calls holds the exception that a replay would give it.
+  spec holdings = replayed_holdings(@events, step)
+  claim result.size == holdings.size
+  claim every level, at in result { @places[at].held == holdings[level] }
+
   var steps = List<Int>(), at = step
   proof stack_matches_replay(self, step)
   while @places[at].frame != outside {
     invariant 0 <= at <= step and steps.size <= replayed.size
     invariant replayed[steps.size..] == replayed_stack(@events, at)
+    invariant steps.size <= holdings.size
+      and holdings[steps.size..] == replayed_holdings(@events, at)
 
     proof stack_matches_replay(self, at)
+    proof holdings_match_replay(self, at)
     steps.push(at)
     at = @places[at].frame - 1
   }
 
   proof stack_matches_replay(self, at)
+  proof holdings_match_replay(self, at)
   steps
 }
 
@@ -182,6 +220,17 @@ pub fn Trace.stack(self, step: Int) -> List<Int> {
 pub fn Trace.exception_at(self, step: Int) -> Int? {
   require 0 <= step <= @last_step()
 
+  claim (result else no_exception)
+    == if @events.get(step - 1) is some(:caught | :unwound) {
+      running_holds(@events, step - 1)
+    } else {
+      running_holds(@events, step)
+    }
+
+  claim result != no_exception
+
+  proof holdings_match_replay(self, step)
+  proof if step > 0 { holdings_match_replay(self, step - 1) }
   is_given_up = step > 0 and @events[step - 1] is :caught | :unwound
   held = @places[if is_given_up { step - 1 } else { step }].held
   if held == no_exception { none } else { held }
@@ -193,6 +242,8 @@ pub fn Trace.exception_of(self, thrown: Int) -> read Exception {
 }
 
 pub fn Trace.fate_of(self, thrown: Int) -> Fate {
+  claim replayed_fate(@events, thrown, @events.size) == result
+
   @fates.get(thrown) else panic("an exception is the step of a throw")
 }
 
