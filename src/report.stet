@@ -3,7 +3,7 @@ import ./debugger { Debugger }
 import ./refusal { refuse }
 import ./request { Query }
 import ./syntax { Name }
-import ./trace { Trace, is_change, no_exception, outside, replayed_value }
+import ./trace { Trace, is_change, no_exception, outside, replayed_fate, replayed_value }
 import ./travel { Stop }
 import ./value { Value }
 import ./writes { Variable }
@@ -127,11 +127,22 @@ fn position_rows(trace: Trace, step: Int) -> Text {
 
 // It's empty if the step has no exception.
 fn exception_row_at(trace: Trace, step: Int) -> Text {
+  claim result
+    == if trace.exception_at(step) is some(thrown) {
+      exception_row(trace, thrown) + "\n"
+    } else {
+      ""
+    }
+
   thrown = trace.exception_at(step) else return ""
   "{exception_row(trace, thrown)}\n"
 }
 
 fn exception_row(trace: Trace, thrown: Int) -> Text {
+  claim trace.events.get(thrown - 1) is some(:thrown(exception))
+    and replayed_fate(trace.events, thrown, trace.events.size) is some(fate)
+    and result == "exception {thrown} {fate} {exception.value}"
+
   "exception {thrown} {trace.fate_of(thrown)} {trace.exception_of(thrown)}"
 }
 

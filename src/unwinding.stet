@@ -109,6 +109,43 @@ proof fn has_one_holder(events: [Event], thrown: Int, step: Size) {
   if step > 0 { has_one_holder(events, thrown, step - 1) }
 }
 
+// Whether a step takes an exception from its holder, and doesn't pass it to a caller or out of the
+// outermost call.
+spec fn is_dropped(events: [Event], thrown: Int, step: Int) -> Bool {
+  (before, now) = (replayed_holdings(events, step - 1), replayed_holdings(events, step))
+  before.has(thrown) and not now.has(thrown) and not now.is_empty()
+}
+
+// A fate agrees with who holds the exception, judged without the rules in `replayed_fate`.
+pub proof fn fate_is_final(events: [Event], thrown: Int, step: Size) {
+  require is_possible_run(events, step) and is_thrown_by(events, thrown, step)
+  decreases step
+
+  spec fate = replayed_fate(events, thrown, step)
+
+  // **An uncaught exception** was rethrown after every time that it was dropped.
+  claim if fate is some(:held | :escaped) {
+    every at in thrown + 1..step + 1 {
+      if is_dropped(events, thrown, at) {
+        any later in at + 1..step + 1 { events[later - 1] is :rethrown(again) and again == thrown }
+      }
+    }
+  }
+
+  // **Any other** was dropped at the step that its fate names, and no call has held it since.
+  claim fate is not none
+  claim if fate is some(:caught(at) | :replaced(at)) {
+    thrown < at <= step
+      and is_dropped(events, thrown, at)
+      and (fate is some(:caught(_))) == (events[at - 1] is :caught)
+      and every later in at..step + 1 { not replayed_holdings(events, later).has(thrown) }
+  }
+
+  has_one_holder(events, thrown, step)
+  has_one_holder(events, thrown, step - 1)
+  if step > thrown { fate_is_final(events, thrown, step - 1) }
+}
+
 // A further event doesn't change the replay of the earlier ones.
 proof fn past_is_kept(events: [Event], next: Event, step: Size) {
   require step <= events.size
