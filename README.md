@@ -1,6 +1,6 @@
 # Recorded Run Debugger
 
-A TCP server that steps forward and backward through a recorded program trace. You upload the trace of a failed run, set conditional breakpoints, watch variables, browse the stack at each stop, and ask which earlier step last changed a variable.
+A TCP server that steps forward and backward through a recorded program trace. You upload the trace of a failed run, set conditional breakpoints, watch variables, browse the stack at each stop, ask which earlier step last changed a variable, and follow an exception to where it was thrown.
 
     stet build
     tmp/main --listen 127.0.0.1:7000
@@ -54,6 +54,42 @@ Then talk to it in lines of text, with any TCP client. Here `>` marks what you s
 
 Each connection has its own session, which ends with it. There's no sign-in or encryption, so listen on the loopback address or a network that you trust.
 
+## Finding a failure
+If the run died of an exception, `failure` goes straight to where it was first thrown, past all those that were handled:
+
+    > upload
+    > call main app.py:1
+    > call get app.py:10 key="x"
+    > throw KeyError "x"
+    > unwind
+    > catch
+    > line 2
+    > call divide app.py:20 by=0
+    > throw Zero "by 0"
+    > unwind
+    > catch
+    > rethrow 8
+    > unwind
+    > end
+    ok 12 steps
+    > failure
+    at 8 depth 2 in divide app.py:20
+    event throw Zero "by 0"
+    exception 8 uncaught Zero "by 0"
+    ok
+    > stack
+    frame 0 divide app.py:20 holding 8
+    frame 1 main app.py:2
+    ok 2 of 2 frames
+    > print by
+    ok 0
+    > exceptions
+    exception 8 uncaught Zero "by 0"
+    exception 3 caught 5 KeyError "x"
+    ok 2 of 2 exceptions
+
+From there, `changed by` or `next back` leads toward the cause, and `break catch Zero` and `continue` find who caught it on its way out.
+
 ## Traces
 A trace has one event on each line, which may be indented. Step n is the moment just after its nth line, and step 0 is before the first. So a call's step is inside the new frame, and a return's is back in the caller. A trace may end with calls still open.
 
@@ -62,9 +98,15 @@ A trace has one event on each line, which may be indented. Step n is the moment 
 | `call FUNCTION FILE:LINE [NAME=VALUE]...` | A call begins at that line, with those arguments |
 | `line LINE` | The running call reaches a line of its file |
 | `set NAME VALUE` | One of its variables is written, or with `::NAME` a global one |
-| `return [VALUE]` | It returns, or is unwound |
+| `return [VALUE]` | It returns |
+| `throw TYPE [VALUE]` | It holds a new exception, which is known by this step |
+| `unwind` | It ends, and its exception passes to its caller, if there is one |
+| `catch` | It catches its exception, and no longer holds it |
+| `rethrow STEP` | It holds the exception that was thrown at STEP, which no open call may be holding |
 
-A value is a number, a quoted text, `true`, `false` or `null`, as in JSON. Record anything else as a text. A name has letters, digits and `_ . $ @ [ ]`, as in `self.items[0]`. If a function or a file has a space in it, put it in double quotes.
+A value is a number, a quoted text, `true`, `false` or `null`, as in JSON. Record anything else as a text. A name has letters, digits and `_ . $ @ [ ]`, as in `self.items[0]`. If a function, a file or a type has a space in it, put it in double quotes.
+
+A call starts with no exception, and holds one at most: another replaces it. It needs one to `unwind` or `catch`. While it holds one, it may go on with lines, sets and calls, but can't `return`.
 
 ## Requests
 Each request gets one reply, whose last line begins with `ok` or `error`. Parts in brackets are optional.
@@ -78,15 +120,20 @@ Each request gets one reply, whose last line begins with `ok` or `error`. Parts 
 | `continue [back]` | Travels until a breakpoint |
 | `interrupt` | Stops a travel at the step that it has reached |
 | `goto STEP` | Jumps straight there, whatever breakpoints lie between |
-| `where` | Shows the position and the watched variables |
-| `stack [SKIP]` | Lists the frames. Frame 0 is the innermost, and is the default FRAME |
+| `failure` | Jumps to the latest `throw` whose exception is uncaught |
+| `where` | Shows the position, its exception and the watched variables |
+| `stack [SKIP]` | Lists the frames, with `holding STEP` on each that holds an exception. Frame 0 is the innermost, and is the default FRAME |
 | `locals [FRAME [SKIP]]`, `globals [SKIP]` | Lists variables. Like `stack`, they show 100 rows, after skipping SKIP |
 | `print NAME [FRAME]` | Shows a value, or `unset` |
 | `changed NAME [FRAME]` | Shows the last earlier step that changed a variable, or `never` |
+| `exceptions [SKIP]` | Lists those thrown at or before this step, latest first, 100 at a time |
 | `watch NAME`, `unwatch NAME` | Shows a variable at each stop, or no longer does |
 | `break line FILE:LINE [if CONDITION]` | Stops at a `line` or `call` event on that line |
 | `break call FUNCTION [if CONDITION]` | Stops at a call of the function |
 | `break change NAME [if CONDITION]` | Stops where the variable that NAME means in the running frame changes |
+| `break throw TYPE [if CONDITION]` | Stops at a `throw` of that type, but not a `rethrow`. Here and in the next two, `*` is any type |
+| `break uncaught TYPE [if CONDITION]` | Does the same, but only if that exception is uncaught |
+| `break catch TYPE [if CONDITION]` | Stops at each `catch` of an exception of that type |
 | `breakpoints`, `delete ID` | Lists breakpoints, or removes one |
 | `quit` | Closes the connection |
 
@@ -94,7 +141,9 @@ Each request gets one reply, whose last line begins with `ok` or `error`. Parts 
 
 **Conditions** are comparisons of names and values by `==`, `!=`, `<`, `<=`, `>` or `>=`, with spaces around each. Join them with `and` and `or`, of which `and` binds tighter. Numbers are compared exactly, and texts by their bytes. Values of different kinds are only `!=`, and no comparison holds for a variable that's unset.
 
-**Traveling.** The four moves reply `ok traveling`. Until the travel stops, every request but `interrupt` is refused. You're then sent the position, the watched variables, and one of `stopped breakpoint ID...`, `stopped arrived`, `stopped start`, `stopped end` or `stopped interrupted`. A breakpoint stops any of the four, but not at the step that it leaves from.
+**Exceptions** are shown as `exception STEP FATE TYPE [VALUE]`. The fate is what last happens to one in the whole trace, wherever you stand: `caught N` or `replaced N` at step N, or `uncaught` if it left the outermost call or is still held at the end. A stop, `where`, `goto` and `failure` show the one that the step's event caught or unwound, or else the one that the running call holds, if any.
+
+**Traveling.** The four moves reply `ok traveling`. Until the travel stops, every request but `interrupt` is refused. You're then sent the position, its exception, the watched variables, and one of `stopped breakpoint ID...`, `stopped arrived`, `stopped start`, `stopped end` or `stopped interrupted`. A breakpoint stops any of the four, but not at the step that it leaves from.
 
 **Piped scripts.** You can send a whole script, close your sending side, and read until the server closes.
 - Every request gets its reply, in order, and every `ok traveling` is followed by one stop, or by a `bye`.
@@ -102,20 +151,22 @@ Each request gets one reply, whose last line begins with `ok` or `error`. Parts 
 - Requests don't wait for a travel. An `interrupt` ends it, and any other that's read during it gets `error traveling`, even `print` or `quit`. So make the move your last line, and `watch` the variables that you want beforehand: the stop shows their values.
 - End each line with a line feed, and each upload with `end`. One that's unfinished when the input ends isn't carried out. It gets one `error syntax`, or the error that it had already earned.
 
-**Errors** are `error CODE MESSAGE`, and change nothing. The code is `unknown` (not a request), `syntax`, `bad_trace` (an event that can't happen), `missing` (no such step, frame, breakpoint or watch), `limit`, `full` (the server is short of memory), `traveling` or `not_traveling`. When the server ends a session, it sends `bye idle`, `bye full` or `bye shutdown`.
+**Errors** are `error CODE MESSAGE`, and change nothing. The code is `unknown` (not a request), `syntax`, `bad_trace` (an event that can't happen), `missing` (no such step, frame, breakpoint, watch or failure), `limit`, `full` (the server is short of memory), `traveling` or `not_traveling`. When the server ends a session, it sends `bye idle`, `bye full` or `bye shutdown`.
 
 **Silence.** Once you've had a trace, you may be silent for 8 hours anywhere: between requests, in a line or in an upload. So may anyone within an upload, unless its `upload` line was refused. Otherwise you have a minute, and a bad or empty upload doesn't count as a trace. A longer silence gets `bye idle`.
 
 **Limits.** A line has up to 4,096 bytes. A trace has up to a million steps, a million arguments and 64 MiB. A session has up to 256 breakpoints of 64 comparisons each, and 256 watches. The largest traces load in a second or two, and take 130 to 500 MB each. Uploads are refused while the server is using over half of its memory, which you can set as in `STET_MEMORY=4G`. There's room for a session for each 64 MB of it, and a further client gets `bye full`.
 
 ## What's proved
-These hold for every trace and every request, once their lines have been parsed. "A replay" is a plain run through the trace from its start (src/replay.stet).
+These hold for every trace and every request, once their lines have been parsed. "A replay" is a plain run through the trace from its start (src/replay.stet and src/unwinding.stet).
 - **Stack and values.** The stack at a step, each variable's value, and which variables a frame has are what a replay gives. So they don't depend on how you arrived. The rows that `stack`, `locals` and `globals` make of them are only tested, as are the `at` and `event` rows.
 - **Names.** `print`, `changed` and each watch show the variable that the name means in the frame that was asked for. `print` and `changed` are refused only for a frame that isn't there, or while traveling. Every stop shows every watch, in order.
 - **Last change.** The step that `changed` names did change the variable, and no step between that one and the current one did. If it says `never`, there was none. The two values are those from just before and after that step.
-- **Breakpoints.** A travel never passes a breakpoint whose condition holds, in either direction, and stops for one only if it does hold. The stop has exactly those that were hit. Wording that as a `stopped` row is only tested.
+- **Exceptions.** Which call holds which exception at a step is what a replay gives, and no two calls hold the same one. So is each fate: an uncaught exception was rethrown after every time that it was caught or replaced, and any other is never held after the step that its fate names. A stop has the row of the right exception, with that fate. How a fate is worded, the `holding` in a frame's row, and which rows `exceptions` lists are only tested.
+- **Failure.** `failure` goes to the `throw` of the uncaught exception with the highest step. It's refused only if there's none, or while traveling.
+- **Breakpoints.** A travel never passes a breakpoint whose condition holds, in either direction, and stops for one only if it does hold. The stop has exactly those that were hit. So `break uncaught *` stops at the `throw` of each uncaught exception that a travel reaches, and nowhere else. Wording that as a `stopped` row is only tested.
 - **Conditions.** Each operator compares numbers as exact arithmetic does, however they're spelled, and texts by their bytes. Comparing two values can't fail. A number keeps its spelling when it's read. Which words are numbers, how a quoted text is read and shown, and how a condition's words are grouped are only tested.
-- **Moves.** Unless a breakpoint, an interruption or either end of the trace stops it, `step` goes one step, `finish` goes to the nearest step in the caller, and `next` goes to the nearest in this call or its caller. The calls further out are as they were. A `next` over a call ends in the very frame that it left from, however the calls recurse.
+- **Moves.** Unless a breakpoint, an interruption or either end of the trace stops it, `step` goes one step, `finish` goes to the nearest step in the caller, and `next` goes to the nearest in this call or its caller. The calls further out are at the lines that they were. A `next` over a call ends in the very frame that it left from, however the calls recurse, and whether that one returns or is unwound.
 - **Traveling.** Every request but `interrupt` is refused, and `interrupt` ends the travel where it is. Until the input ends, it's looked at after every slice of travel. A slice always gets somewhere, and goes at most one step past 4,096 tests, counting each step, breakpoint and comparison. How long those take is only tested.
 - **After the input has ended,** a travel that's carried on ends at its right stop or as interrupted, and makes the rows for that stop, unless the server shuts down or the connection breaks. That it is carried on, that it gets its 10 seconds, and that the stop is sent just once are only tested.
 - **Changes to a session.** `break`, `delete`, `watch` and `unwatch` add or remove just the one that they name, and no id is used again. A stopped session refuses them, and `goto`, only if what they name is missing or a limit has been reached. A refused request or upload changes nothing in the session, and only `quit` asks to end it. That the connection stays open after a refusal is only tested.
@@ -124,4 +175,4 @@ These hold for every trace and every request, once their lines have been parsed.
 Some claims assume that the functions which read a value or word a reply return. Indexes and arithmetic are checked at run time, where a failure would end only that session.
 
 ## What's only tested
-Besides what's named above: parsing, the wording and paging of replies, and the network, which includes pauses and timeouts, the errors for unfinished input, memory, shutdown, and keeping sessions apart. Generated sessions are compared with a plain model (src/session.tests), and piped or paused sessions with ones that are neither (src/main.tests). test/run.stet runs the built server on the largest traces, fills it with clients, and interrupts, ends the input and shuts down in the middle of a travel.
+Besides what's named above: parsing, the wording and paging of replies, and the network, which includes pauses and timeouts, the errors for unfinished input, memory, shutdown, and keeping sessions apart. Generated sessions, and short runs of calls and exceptions in every order, are compared with a plain model (src/session.tests), and piped or paused sessions with ones that are neither (src/main.tests). test/run.stet runs the built server on the largest traces, fills it with clients, and interrupts, ends the input and shuts down in the middle of a travel.
