@@ -209,7 +209,6 @@ pub fn Trace.stack(self, step: Int) -> List<Int> {
   }
 
   proof stack_matches_replay(self, at)
-  proof holdings_match_replay(self, at)
   steps
 }
 
@@ -230,7 +229,6 @@ pub fn Trace.exception_at(self, step: Int) -> Int? {
   claim result != no_exception
 
   proof holdings_match_replay(self, step)
-  proof if step > 0 { holdings_match_replay(self, step - 1) }
   is_given_up = step > 0 and @events[step - 1] is :caught | :unwound
   held = @places[if is_given_up { step - 1 } else { step }].held
   if held == no_exception { none } else { held }
