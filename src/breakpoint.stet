@@ -1,5 +1,4 @@
 // Where a travel has to stop. That depends only on the step, so it's the same in both directions.
-import hint
 import ./condition { Condition }
 import ./event { Exception }
 import ./refusal { refuse }
@@ -122,8 +121,8 @@ fn Site.is_at(self, trace: Trace, step: Int) -> Bool {
   }
 }
 
+// As arms of the match above, these slowed the testing of other breakpoints by up to half.
 fn Site.is_at_exception(self, trace: Trace, step: Int) -> Bool {
-  hint.no_inline()  // Inlined, it slows the testing of other breakpoints by up to half.
   match (self, trace.events[step - 1]) {
     (:thrown(pattern), :thrown(exception)) => pattern.matches(exception.value)
     (:uncaught(pattern), :thrown(exception)) => {
