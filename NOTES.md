@@ -29,6 +29,7 @@ None.
 - After an upload that was refused at once, an unfinished line is dropped like the others. If it begins with a request's name, it's a request, and gets its own `error syntax`.
 - A shutdown ends a travel at once, with `bye shutdown` and no stop.
 - There's a session for each 64 MB of memory, which keeps room for everyone's largest breakpoints and watches.
+- An upload that's refused for lack of memory is held up for a second before its `error full`, so that the memory it took doesn't count against the client's next try.
 - A trace lasts as long as its connection.
 - Files, functions and exceptions' types match only if they're spelled as in the trace, quotes included. Only a bare `*` means any type, so a type that's spelled that way can't be singled out. A breakpoint or a watch that names something the trace never mentions is accepted.
 - A watch only shows its variable at each stop, and never stops a travel.

@@ -26,6 +26,10 @@ const stranger_silence = 60s
 // How long a travel may go on after the input has ended, since its client may have left.
 const unattended_time = 10s
 
+// The runtime needs a moment to take back what a large upload has freed. An upload that follows
+// within about 0.1 s can be charged for all of that as well, and be refused though it fits.
+const reclaim_time = 1s
+
 const never_woken = tasks.Notify.new()
 
 // The most that a session holds besides its trace, in breakpoints, watches and an unread reply.
@@ -264,8 +268,9 @@ fn read_upload(edit connection: listener.Connection) -> Upload {
     }
 
     if line.trim() == "end" { return upload }
-    if is_memory_short() {
+    if not upload.is_refused() and is_memory_short() {
       upload.abandon(Refusal { code: :full, message: "the server is short of memory" })
+      _ = tasks.sleep(reclaim_time)
     }
 
     upload.add_line(line)

@@ -163,6 +163,19 @@ fn survive_short_memory(edit client: Client) {
   client.ask("upload\ncall main a.c:1\nreturn\nend", "ok 2 steps")
 }
 
+fn recursion_with_texts(steps: Int) -> Text {
+  List.filled_by(steps / 2, n => "call f a.c:1 n={2 * n}\nset x \"{"x".repeat(30)}\"\n").join("")
+}
+
+// The shorter trace fits in 340 MB, so long as the refused one isn't still counted against it.
+fn retry_with_shorter_trace(edit client: Client) {
+  too_long = recursion_with_texts(500_000)
+  shorter = recursion_with_texts(420_000)
+  client.send("upload\n{too_long}end\nupload\n{shorter}end\n")
+  client.receive("error full ")
+  client.receive("ok 420000 steps")
+}
+
 // Of a megabyte each. That's more than the sockets hold, so the server is left with one.
 const unread_replies = 16
 
@@ -290,6 +303,11 @@ fn main() {
   with_server(port, "300M", () => {
     var client = Client.new(port)
     survive_short_memory(edit client)
+  })
+
+  with_server(port, "340M", () => {
+    var client = Client.new(port)
+    retry_with_shorter_trace(edit client)
   })
 
   with_server(port, "300M", () => {
