@@ -1,7 +1,7 @@
 # Notes
 
 ## Open questions
-None.
+- What should a move do when I'm already in a skipped call, after a breakpoint, `goto` or `failure`? The ticket only speaks of being brought into one. For now, `next` still stops at that call's own steps, since it brings me into no other call, and leaving would break rule 2. `step` never arrives in a skipped call, even that one, so it's the way back to my own code.
 
 ## What must always hold
 1. The stack and the values that I see at a step are those of the run at that step, however I got there.
@@ -14,11 +14,13 @@ None.
 8. A pause that's within the limits on silence changes nothing in what an upload or a request does.
 9. `failure` and `break uncaught` take me to where an exception was first thrown, and never to one that ends up caught or replaced. `break uncaught *` misses none.
 10. Which call holds which exception at a step is as in the run, however I got there, even in recursion.
+11. `step` misses no step of my own code, in either direction, even where a skipped library calls it.
+12. With no file skipped, `step` goes one step, and `next` and `finish` go no further out than the caller. They're no slower for there being a list.
 
 ## Other rules
 - A connection may be silent for 8 hours anywhere once it has a trace, and within any upload that wasn't refused at once, even after a bad line. Otherwise it has a minute. Each pause counts by itself, and a client that has the 8 hours keeps its place on a full server.
 - A line that isn't a request closes the connection if it has no trace yet, since the client may be speaking another protocol. With a trace, it's only refused. So is a line that begins with a request's name, or that's too long.
-- Before any upload, a session has an empty trace, and can already set breakpoints and watches. For the two rules above, it has a trace from its first accepted upload that isn't empty, whatever it uploads later.
+- Before any upload, a session has an empty trace, and can already set breakpoints and watches, and skip files. For the two rules above, it has a trace from its first accepted upload that isn't empty, whatever it uploads later.
 - A bad upload is read to its `end`, and gets one error that names its first bad line. A blank line is bad, so that steps and lines have the same numbers.
 - An `upload` that's mistyped, or sent while traveling, is refused at once. The lines after it are dropped without a reply, up to its `end` or the next line that begins with a request's name.
 - A travel goes a few thousand steps, or fewer with breakpoints, between the requests that it reads. So a request that's sent right behind a short move is carried out after the stop. An `interrupt` that comes too late gets `error not_traveling`.
@@ -28,10 +30,13 @@ None.
 - A line without its line feed is unfinished, even if it's `end` or only spaces. During a travel, its error is sent as soon as the end of the input is seen, and so before the stop.
 - After an upload that was refused at once, an unfinished line is dropped like the others. If it begins with a request's name, it's a request, and gets its own `error syntax`.
 - A shutdown ends a travel at once, with `bye shutdown` and no stop.
-- There's a session for each 64 MB of memory, which keeps room for everyone's largest breakpoints and watches.
+- There's a session for each 64 MB of memory, which keeps room for everyone's largest breakpoints, watches and list of skipped files.
 - An upload that's refused for lack of memory is held up for a second before its `error full`, so that the memory it took doesn't count against the client's next try.
 - A trace lasts as long as its connection.
-- Files, functions and exceptions' types match only if they're spelled as in the trace, quotes included. Only a bare `*` means any type, so a type that's spelled that way can't be singled out. A breakpoint or a watch that names something the trace never mentions is accepted.
+- Files, functions and exceptions' types match only if they're spelled as in the trace, quotes included. Only a bare `*` means any type, so a type that's spelled that way can't be singled out. A breakpoint, a watch or a `skip` that names something the trace never mentions is accepted.
+- A breakpoint in a skipped call still stops any move, as rule 3 says.
+- All of the word after `skip` is the file, so `skip lib:10` names a file `lib:10`, and not `lib`.
+- A file that's skipped twice keeps its place in `skips`. One that's removed and added again goes last.
 - A watch only shows its variable at each stop, and never stops a travel.
 - The current step isn't an earlier step. On a step that changes `x`, `changed x` names the change before that one.
 - `break change x` ignores the global `x` while a local `x` hides it. `break change ::x` doesn't.
