@@ -13,6 +13,7 @@ import ./writes { Variable }
 
 pub const max_breakpoints = 256
 pub const max_watches = 256
+pub const max_skips = 256
 
 pub data Numbered { id: Int, breakpoint: Breakpoint }
 
@@ -23,6 +24,7 @@ pub type Debugger {
   pub readonly breakpoints: List<Numbered> = [],
   pub readonly last_id: Int = 0,
   pub readonly watches: List<Name> = [],
+  pub readonly skips: Set<Text> = Set(),  // the files to pass over, in the order added
 }
   claim 0 <= @step <= @trace.events.size
 
@@ -61,7 +63,7 @@ pub fn Debugger.has_trace(self) -> Bool { @trace.last_step() > 0 }
 
 pub fn Debugger.is_traveling(self) -> Bool { @travel is not none }
 
-// Breakpoints and watches are kept, since the new trace is likely another run of the same program.
+// Breakpoints, watches and skips are kept, since it's likely another run of the same program.
 pub fn Debugger.load(edit self, take trace: Trace) {
   require not @is_traveling()
 
@@ -166,6 +168,23 @@ fn Debugger.hits_at(self, step: Int) -> List<Int> {
   claim result.is_empty() == not has_hit(@trace, @breakpoints, step)
 
   @breakpoints.filter_map(each => if each.breakpoint.is_hit(@trace, step) { each.id } else { none })
+}
+
+// ## Skipping
+
+pub fn Debugger.skip(edit self, file: Str) {
+  require not @is_traveling()
+
+  if @skips.has(file) { return }
+  if @skips.size >= max_skips { refuse(:limit, "a session can skip {max_skips} files") }
+  @skips.add(file)
+}
+
+pub fn Debugger.unskip(edit self, file: Str) {
+  require not @is_traveling()
+
+  if not @skips.has(file) { refuse(:missing, "{file} isn't skipped") }
+  @skips.retain(each => each != file)  // swap_remove would change the order.
 }
 
 // ## Traveling

@@ -51,6 +51,10 @@ pub fn answer(debugger: Debugger, query: Query) -> Text {
       rows = debugger.breakpoints.map(each => "breakpoint {each.id} {each.breakpoint}\n")
       "{rows.join("")}ok {rows.size} breakpoints\n"
     }
+    :skips => {
+      rows = debugger.skips.map(file => "skip {file}\n")
+      "{rows.join("")}ok {rows.size} files\n"
+    }
   }
 }
 

@@ -14,6 +14,7 @@ pub type Query =
   | last_change(name: Name, level: Int)
   | exceptions(skip: Int)
   | breakpoints
+  | skips
 
 pub type Request =
   | upload
@@ -26,6 +27,8 @@ pub type Request =
   | delete_breakpoint(id: Int)
   | watch(Name)
   | unwatch(Name)
+  | skip(file: Text)
+  | unskip(file: Text)
   | quit
 
 // How each request is written. Each begins with the request's name.
@@ -50,6 +53,9 @@ const usages: List<Text> = [
   "breakpoints",
   "watch NAME",
   "unwatch NAME",
+  "skip FILE",
+  "unskip FILE",
+  "skips",
   "quit",
 ]
 
@@ -80,6 +86,9 @@ pub fn parse(line: [u8]) -> Request {
     ["breakpoints"] => :query(:breakpoints)
     ["watch", name] => :watch(parse_name(name))
     ["unwatch", name] => :unwatch(parse_name(name))
+    ["skip", file] => :skip(file)
+    ["unskip", file] => :unskip(file)
+    ["skips"] => :query(:skips)
     ["quit"] => :quit
     else => refuse_with_usage(words.first() else "")
   }

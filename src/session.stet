@@ -114,6 +114,14 @@ pub fn respond(edit debugger: Debugger, request: Request) -> Action {
       debugger.unwatch(name)
       :reply("ok\n")
     }
+    :skip(file) => {
+      debugger.skip(file)
+      :reply("ok\n")
+    }
+    :unskip(file) => {
+      debugger.unskip(file)
+      :reply("ok\n")
+    }
     :quit => :close
   }
 }
@@ -157,6 +165,8 @@ spec fn is_possible(debugger: Debugger, request: Request) -> Bool {
     :delete_breakpoint(id) => any each in debugger.breakpoints { each.id == id }
     :watch(name) => debugger.watches.has(name) or debugger.watches.size < 256
     :unwatch(name) => debugger.watches.has(name)
+    :skip(file) => debugger.skips.has(file) or debugger.skips.size < 256
+    :unskip(file) => debugger.skips.has(file)
     :upload | :query(_) | :move(_, _) | :quit => true
   }
 }

@@ -234,7 +234,13 @@ fn Move.request(self, is_back: Bool) -> Text {
 }
 
 // A trap's id is its position, counting from 1. One that's deleted leaves a gap.
-data Model { run: List<Snapshot>, traps: List<Trap?>, watches: List<Mention> = [], step: Int = 0 }
+data Model {
+  run: List<Snapshot>,
+  traps: List<Trap?>,
+  watches: List<Mention> = [],
+  skips: List<Word> = [],  // Each function has a file of its own.
+  step: Int = 0,
+}
 
 fn Model.new(happenings: [Happening], traps: [Trap]) -> Model {
   var run: List<Snapshot> = [Snapshot {}]
@@ -416,6 +422,8 @@ type Deed =
   | delete(id: Small)
   | watch(Mention)
   | unwatch(Mention)
+  | skip(Word)
+  | unskip(Word)
   | upload(Run)
   | spoiled_upload(Run)
 
@@ -434,6 +442,10 @@ fn Model.breakpoint_rows(self) -> Text {
   }
 
   "{rows.join("")}ok {rows.size} breakpoints"
+}
+
+fn Model.skip_rows(self) -> Text {
+  "{@skips.map(file => "skip {file}.c | ").join("")}ok {@skips.size} files"
 }
 
 // Does the same in the model and in the debugger, and compares the replies.
@@ -496,6 +508,15 @@ fn Model.perform(edit self, edit debugger: Debugger, deed: Deed) {
         == if @watches.has(name) { "ok" } else { "error missing {name.spelling()} isn't watched" }
       @watches.retain(each => each != name)
     }
+    :skip(file) => {
+      _ = @skips.push_unique(file)
+      expect ask(edit debugger, "skip {file}.c") == "ok"
+    }
+    :unskip(file) => {
+      expect ask(edit debugger, "unskip {file}.c")
+        == if @skips.has(file) { "ok" } else { "error missing {file}.c isn't skipped" }
+      @skips.retain(each => each != file)
+    }
     :upload(run) => {
       @run = Model.new(run, []).run
       @step = 0
@@ -520,6 +541,7 @@ test "a session that also changes its breakpoints, watches and trace agrees with
     model.perform(edit debugger, deed)
     expect ask(edit debugger, "where") == "{model.stop_rows()} | ok"
     expect ask(edit debugger, "breakpoints") == model.breakpoint_rows()
+    expect ask(edit debugger, "skips") == model.skip_rows()
   }
 
   model.expect_same_view(edit debugger, model.step)
@@ -591,7 +613,7 @@ test "every short run of calls and exceptions is refused, or shown and crossed a
 const vocabulary = """
   step next finish continue back interrupt goto where stack locals globals print changed watch unwatch
   break line call change if and or == < delete breakpoints x ::x x.c:0 0 1 9223372036854775807 "a"
-  exceptions failure throw uncaught catch *
+  exceptions failure throw uncaught catch * skip unskip skips x.c
   """
 
 test "any words get a reply, and a refusal changes nothing" (run: Run, lines: List<List<u8>>) {

@@ -72,6 +72,9 @@ test "while traveling, every other request is refused" {
     "breakpoints",
     "watch n",
     "unwatch n",
+    "skip a",
+    "unskip a",
+    "skips",
   )
   expect ask(edit debugger, line).starts_with("error traveling ")
   expect debugger == before
