@@ -8,7 +8,7 @@ import ./syntax { Name }
 import ./trace {
   Trace, frames_rank_as_depths, named, outside, replayed_stack, stack_matches_replay,
 }
-import ./travel { Direction, Stop, Stride, Travel }
+import ./travel { Direction, Stop, Stride, Travel, is_skipped }
 import ./writes { Variable }
 
 pub const max_breakpoints = 256
@@ -41,14 +41,20 @@ pub type Debugger {
     0 <= travel.from <= @trace.events.size
       and travel.frame == @trace.places[travel.from].frame
       and (if travel.direction is :forward { travel.from <= @step } else { @step <= travel.from })
-      and is_clear(@trace, @breakpoints, travel, @step + travel.direction.delta)
+      and is_clear(@trace, @breakpoints, @skips, travel, @step + travel.direction.delta)
   }
 
 // Whether nothing should have stopped a travel before it got to `to`.
-spec fn is_clear(trace: Trace, breakpoints: [Numbered], travel: Travel, to: Int) -> Bool {
+spec fn is_clear(
+  trace: Trace,
+  breakpoints: [Numbered],
+  skips: Set<Text>,
+  travel: Travel,
+  to: Int,
+) -> Bool {
   every step in 0..trace.places.size {
     if travel.passes(step, to) {
-      not travel.is_destination(trace, step) and not has_hit(trace, breakpoints, step)
+      not travel.is_destination(trace, skips, step) and not has_hit(trace, breakpoints, step)
     }
   }
 }
@@ -187,6 +193,10 @@ pub fn Debugger.unskip(edit self, file: Str) {
   @skips.retain(each => each != file)  // swap_remove would change the order.
 }
 
+fn Debugger.skips_frame(self, frame: Int) -> Bool {
+  frame != outside and @skips.has(@trace.call_of(frame).location.file)
+}
+
 // ## Traveling
 
 pub fn Debugger.depart(edit self, stride: Stride, direction: Direction) {
@@ -227,10 +237,10 @@ pub fn Debugger.advance(edit self, max_steps: Size) -> Stop? {
   // **Arriving.** `step` goes one step, `finish` ends in the caller, and `next` ends in this call
   // or its caller. All the calls further out are as they were.
   claim if old @travel is some(travel) and result == :arrived {
-    is_right_arrival(@trace, travel, @step)
+    is_right_arrival(@trace, @skips, travel, @step)
   }
 
-  proof if @travel is some(begun) { own_steps_end_next(@trace, begun) }
+  proof if @travel is some(begun) { own_steps_end_next(@trace, @skips, begun) }
   for taken in 0..max_steps {
     invariant identical(self, Debugger { ..old self, step: @step })
     invariant @travel is some(travel) and @step == old @step + taken * travel.direction.delta
@@ -264,11 +274,15 @@ fn Debugger.take_step(edit self) -> Stop? {
   if next < 0 { return :start }
   if next > @trace.last_step() { return :end }
 
-  proof frames_tell_arrival(@trace, @breakpoints, travel, next)
+  proof frames_tell_arrival(@trace, @breakpoints, @skips, travel, next)
   hits = @hits_at(next)
   @step = next
   if not hits.is_empty() { return :breakpoints(hits) }
-  if travel.has_arrived(@trace.places[next].frame) { return :arrived }
+
+  frame = @trace.places[next].frame
+  if travel.has_arrived(frame) and not (travel.stride is :into and @skips_frame(frame)) {
+    return :arrived
+  }
 
   @travel = travel
   none
@@ -279,21 +293,22 @@ pub spec fn Debugger.is_right_stop(self, travel: Travel, stop: Stop) -> Bool {
   match stop {
     :breakpoints(ids) => {
       is_ahead
-        and is_clear(@trace, @breakpoints, travel, @step)
+        and is_clear(@trace, @breakpoints, @skips, travel, @step)
         and has_hit(@trace, @breakpoints, @step)
         and @are_hits(ids, @step)
     }
     :arrived => {
       is_ahead
-        and is_clear(@trace, @breakpoints, travel, @step)
+        and is_clear(@trace, @breakpoints, @skips, travel, @step)
         and not has_hit(@trace, @breakpoints, @step)
-        and travel.is_destination(@trace, @step)
+        and travel.is_destination(@trace, @skips, @step)
     }
-    :start =>
-      travel.direction is :backward and @step == 0 and is_clear(@trace, @breakpoints, travel, -1)
+    :start => travel.direction is :backward
+      and @step == 0
+      and is_clear(@trace, @breakpoints, @skips, travel, -1)
     :end => travel.direction is :forward
       and @step == @trace.events.size
-      and is_clear(@trace, @breakpoints, travel, @step + 1)
+      and is_clear(@trace, @breakpoints, @skips, travel, @step + 1)
     :interrupted => false
   }
 }
@@ -306,13 +321,17 @@ spec fn is_over_call(trace: Trace, travel: Travel) -> Bool {
   }
 }
 
-spec fn is_right_arrival(trace: Trace, travel: Travel, step: Int) -> Bool {
+spec fn is_right_arrival(trace: Trace, skips: Set<Text>, travel: Travel, step: Int) -> Bool {
   (before, now) = (replayed_stack(trace.events, travel.from), replayed_stack(trace.events, step))
   is_in_caller = before.size > 0 and now == before[1..]
   is_in_same_call = now.size == before.size
     and (before.is_empty() or now[0].call == before[0].call and now[1..] == before[1..])
   match travel.stride {
-    :into => step == travel.from + (if travel.direction is :forward { 1 } else { -1 })
+    :into => if skips.is_empty() {
+      step == travel.from + (if travel.direction is :forward { 1 } else { -1 })
+    } else {
+      not is_skipped(trace, skips, now)
+    }
     :over => is_in_same_call or is_in_caller
     :out => is_in_caller
     :onward => false

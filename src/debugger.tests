@@ -1,5 +1,5 @@
 // The list of skipped files, and what it does to moves.
-import ./helpers { ask, loaded, send_trace }
+import ./helpers { ask, loaded, notice_after, send_trace, stop_after }
 
 // `app` sorts with a callback, and then fails to load something.
 const library_run = """
@@ -61,4 +61,60 @@ test "the list can be made before any upload, and stays through one" {
   expect ask(edit debugger, "skip lib") == "ok"
   _ = send_trace(edit debugger, each(library_run, "", "jump"))
   expect ask(edit debugger, "skips") == "skip lib | ok 1 files"
+}
+
+fn stop_from(edit debugger: Debugger, from: Int, move: Str) -> Text {
+  _ = ask(edit debugger, "goto {from}")
+  stop_after(edit debugger, move)
+}
+
+test "step passes over a library, and stops in its callbacks, either way" {
+  var debugger = skipping("lib", "")
+  _ = send_trace(edit debugger, library_run)
+  for line in ["watch x", "goto 2"] { _ = ask(edit debugger, line) }
+
+  expect notice_after(edit debugger, "step")
+    == "at 5 depth 4 in key app:8 | event call key app:8 x=1 | watch x 1 | stopped arrived"
+  for step in [8, 11] { expect stop_after(edit debugger, "step") == "{step} arrived" }
+  for step in [8, 5, 2] {
+    expect stop_after(edit debugger, "step back") == "{step} arrived"
+  }
+}
+
+test "step goes by the list as it is now" {
+  var debugger = skipping("lib")
+  expect stop_from(edit debugger, 12, "step") == "14 arrived"
+  for line in ["skip io", "goto 12"] { _ = ask(edit debugger, line) }
+
+  expect notice_after(edit debugger, "step")
+    == `at 17 depth 1 in main app:3 | event unwind | exception 15 uncaught Bad "x" | stopped arrived`
+  _ = ask(edit debugger, "unskip lib")
+  expect stop_after(edit debugger, "step back") == "16 arrived"
+}
+
+test "step may run out of trace, but never skips a step with no open call" {
+  var debugger = skipping("lib, io", library_run.lines()[..14].join("\n"))
+  _ = ask(edit debugger, "goto 12")
+  expect notice_after(edit debugger, "step")
+    == "at 14 depth 3 in read io:5 | event call read io:5 | stopped end"
+  _ = ask(edit debugger, "skip app")
+  expect notice_after(edit debugger, "step back") == "at 0 depth 0 | stopped arrived"
+}
+
+test "a file is skipped only if it's spelled as in the trace" {
+  files = ["lib", `"lib"`, "Lib", "li", "lib:1", `"my lib"`, `C:\lib`, "*", "f"]
+  (listed, called) = (each(files), each(files))
+  var debugger = skipping(listed, "call f {called}:1\nreturn")
+  expect stop_after(edit debugger, "step") == "{if listed == called { 2 } else { 1 }} arrived"
+}
+
+test "continue, goto, failure, changed and stack take no notice of the list" {
+  var debugger = skipping("lib, io"), plain = loaded(library_run)
+  for line in ["failure", "stack", "goto 7", "changed n 1", "break call read"] {
+    expect ask(edit debugger, line) == ask(edit plain, line)
+  }
+
+  for move in ["continue", "continue", "continue back", "continue back"] {
+    expect notice_after(edit debugger, move) == notice_after(edit plain, move)
+  }
 }

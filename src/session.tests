@@ -259,6 +259,8 @@ fn Model.debugger(self) -> Debugger {
     expect ask(edit debugger, "break {trap.spelling()}").starts_with("ok ")
   }
 
+  for file in @skips { expect ask(edit debugger, "skip {file}.c") == "ok" }
+
   debugger
 }
 
@@ -286,6 +288,10 @@ fn Model.is_caught(self, trap: Trap, step: Int) -> Bool {
   is_there and now.satisfies(trap.checks)
 }
 
+fn Model.is_skipped(self, step: Int) -> Bool {
+  @run[step].stack.first() is some(frame) and @skips.has(frame.function)
+}
+
 // Returns the step where a move ends, and why.
 fn Model.travel(self, from: Int, move: Move, delta: Int) -> (Int, Text) {
   depth = @run[from].stack.size
@@ -300,7 +306,7 @@ fn Model.travel(self, from: Int, move: Move, delta: Int) -> (Int, Text) {
     if caught != "" { return (step, "breakpoint{caught}") }
 
     is_done = match move {
-      :step => true
+      :step => not @is_skipped(step)
       :next => now.stack.size <= depth
       :finish => now.stack.size < depth
       :run_on => false
@@ -393,6 +399,7 @@ fn Model.expect_same_view(self, edit debugger: Debugger, step: Int) {
 
 type Run = List<Happening> where it.size <= 60
 type Traps = List<Trap> where it.size <= 3
+type Skips = List<Word> where it.size <= 2
 
 test "a wandering session stops where the model does, and shows what it does" (
   run: Run,
@@ -547,8 +554,12 @@ test "a session that also changes its breakpoints, watches and trace agrees with
   model.expect_same_view(edit debugger, model.step)
 }
 
-test "a move from any step stops at the same place, however it's sliced" (run: Run, traps: Traps) {
-  model = Model.new(run, traps)
+test "a move from any step stops at the same place, however it's sliced" (
+  run: Run,
+  traps: Traps,
+  skips: Skips,
+) {
+  model = Model { ..Model.new(run, traps), skips }
   var debugger = model.debugger()
   for from in 0..model.run.size {
     for move in Move.all {

@@ -1,5 +1,5 @@
 // The ways to move through a trace, and where each of them is headed.
-import ./trace { Trace, replayed_stack }
+import ./trace { OpenCall, Trace, replayed_stack }
 
 pub table Direction | delta: Int {
   forward           | 1
@@ -23,11 +23,18 @@ pub fn Travel.has_arrived(self, frame: Int) -> Bool {
   }
 }
 
-// What `has_arrived` means, in terms of a replay of the trace.
-pub spec fn Travel.is_destination(self, trace: Trace, step: Int) -> Bool {
+// Whether the innermost of these calls is in a file on the list.
+pub spec fn is_skipped(trace: Trace, skips: Set<Text>, calls: [OpenCall]) -> Bool {
+  calls.size > 0
+    and trace.events.get(calls[0].call - 1) is some(:call(call))
+    and skips.has(call.location.file)
+}
+
+// Where a travel is complete, in terms of a replay of the trace.
+pub spec fn Travel.is_destination(self, trace: Trace, skips: Set<Text>, step: Int) -> Bool {
   (before, now) = (replayed_stack(trace.events, @from), replayed_stack(trace.events, step))
   match @stride {
-    :into => true
+    :into => not is_skipped(trace, skips, now)
     :over => now.size <= before.size
     :out => now.size < before.size
     :onward => false
