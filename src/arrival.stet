@@ -15,7 +15,7 @@ proof fn frames_tell_arrival(
   require 0 <= to < places.size and is_clear(trace, breakpoints, skips, travel, to)
   require if travel.direction is :forward { travel.from <= to } else { to <= travel.from }
 
-  claim travel.has_arrived(places[to].frame) == travel.is_destination(trace, skips, to)
+  claim travel.may_end_in(places[to].frame) == travel.is_destination(trace, skips, to)
   claim if travel.stride is :over | :out { trace.stays_as_deep(travel.from, to) }
 
   prove every step in 0..places.size {

@@ -8,7 +8,7 @@ import ./syntax { Name }
 import ./trace {
   Trace, frames_rank_as_depths, named, outside, replayed_stack, stack_matches_replay,
 }
-import ./travel { Direction, Stop, Stride, Travel, is_skipped }
+import ./travel { Direction, Stop, Stride, Travel, is_skipped, past_skipped }
 import ./writes { Variable }
 
 pub const max_breakpoints = 256
@@ -200,7 +200,8 @@ fn Debugger.skips_frame(self, frame: Int) -> Bool {
 // ## Traveling
 
 pub fn Debugger.depart(edit self, stride: Stride, direction: Direction) {
-  @travel = Travel { stride, direction, from: @step, frame: @trace.places[@step].frame }
+  frame = @trace.places[@step].frame
+  @travel = Travel { stride, direction, from: @step, frame, leaving: frame }
 }
 
 // Travels at most `max_steps`, and returns why it stopped, or none if it's still traveling.
@@ -269,7 +270,7 @@ fn Debugger.take_step(edit self) -> Stop? {
     none => @step == old @step + travel.direction.delta
   }
 
-  travel = @travel.take() else panic("only a travel takes steps")
+  var travel = @travel.take() else panic("only a travel takes steps")
   next = @step + travel.direction.delta
   if next < 0 { return :start }
   if next > @trace.last_step() { return :end }
@@ -280,8 +281,9 @@ fn Debugger.take_step(edit self) -> Stop? {
   if not hits.is_empty() { return :breakpoints(hits) }
 
   frame = @trace.places[next].frame
-  if travel.has_arrived(frame) and not (travel.stride is :into and @skips_frame(frame)) {
-    return :arrived
+  if travel.may_end_in(frame) {
+    if travel.stays_in(frame) or not @skips_frame(frame) { return :arrived }
+    travel.leaving = frame
   }
 
   @travel = travel
@@ -323,7 +325,7 @@ spec fn is_over_call(trace: Trace, travel: Travel) -> Bool {
 
 spec fn is_right_arrival(trace: Trace, skips: Set<Text>, travel: Travel, step: Int) -> Bool {
   (before, now) = (replayed_stack(trace.events, travel.from), replayed_stack(trace.events, step))
-  is_in_caller = before.size > 0 and now == before[1..]
+  is_in_caller = before.size > 0 and now == past_skipped(trace, skips, before[1..])
   is_in_same_call = now.size == before.size
     and (before.is_empty() or now[0].call == before[0].call and now[1..] == before[1..])
   match travel.stride {

@@ -118,3 +118,52 @@ test "continue, goto, failure, changed and stack take no notice of the list" {
     expect notice_after(edit debugger, move) == notice_after(edit plain, move)
   }
 }
+
+test "next and finish go on outward, past further callbacks, either way" {
+  var debugger = skipping("lib")
+  move = each("next", "finish")
+  _ = ask(edit debugger, "goto 5")
+  expect notice_after(edit debugger, move)
+    == "at 11 depth 1 in main app:2 | event return | stopped arrived"
+  expect stop_from(edit debugger, 8, "{move} back") == "2 arrived"
+}
+
+test "a failure in a library is one move from the code that called it" {
+  var debugger = skipping("lib, io")
+  expect ask(edit debugger, "failure").starts_with("at 15 ")
+  expect ask(edit debugger, "stack")
+    == "frame 0 read io:5 holding 15 | frame 1 load lib:30 | frame 2 main app:3 | ok 3 of 3 frames"
+  expect stop_after(edit debugger, each("finish back", "step back")) == "12 arrived"
+  expect stop_from(edit debugger, 15, "finish") == "17 arrived"
+}
+
+test "next stays in a skipped call that it starts in, until that call ends" {
+  var debugger = skipping("lib, io")
+  _ = ask(edit debugger, "goto 4")
+  for step in [6, 7, 9, 11] { expect stop_after(edit debugger, "next") == "{step} arrived" }
+
+  _ = ask(edit debugger, "goto 9")
+  for step in [7, 6, 4, 2] {
+    expect stop_after(edit debugger, "next back") == "{step} arrived"
+  }
+
+  expect stop_from(edit debugger, 13, "next") == "16 arrived"
+  expect stop_after(edit debugger, "next back") == "13 arrived"
+}
+
+test "with every caller skipped, a move ends where no call is open, or with the trace" {
+  var debugger = skipping("app, lib")
+  move = each("next", "finish")
+  expect stop_from(edit debugger, 5, move) == "17 end"
+  expect stop_from(edit debugger, 8, "{move} back") == "0 arrived"
+  _ = send_trace(edit debugger, "{library_run}\nunwind\ncall later other:1")
+  expect stop_from(edit debugger, 5, move) == "18 arrived"
+}
+
+test "a breakpoint in a skipped call stops any move" {
+  var debugger = skipping("lib")
+  _ = ask(edit debugger, "break line lib:21")
+  move = each("step", "next", "finish", "continue")
+  expect stop_from(edit debugger, 5, move) == "7 breakpoint 1"
+  expect stop_from(edit debugger, 8, "{move} back") == "7 breakpoint 1"
+}

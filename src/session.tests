@@ -294,7 +294,9 @@ fn Model.is_skipped(self, step: Int) -> Bool {
 
 // Returns the step where a move ends, and why.
 fn Model.travel(self, from: Int, move: Move, delta: Int) -> (Int, Text) {
-  depth = @run[from].stack.size
+  calls = @run[from].stack
+  own = calls.first()?.id
+  caller = calls.first_where(frame => frame.id != own and not @skips.has(frame.function))?.id
   var step = from
   while @run.get(step + delta) is some(now) {
     step += delta
@@ -305,10 +307,11 @@ fn Model.travel(self, from: Int, move: Move, delta: Int) -> (Int, Text) {
 
     if caught != "" { return (step, "breakpoint{caught}") }
 
+    running = now.stack.first()?.id
     is_done = match move {
       :step => not @is_skipped(step)
-      :next => now.stack.size <= depth
-      :finish => now.stack.size < depth
+      :next => running == own or running == caller
+      :finish => running != own and running == caller
       :run_on => false
     }
 
@@ -619,6 +622,33 @@ fn explore(run: [Happening], steps: Int) {
 
 test "every short run of calls and exceptions is refused, or shown and crossed as in the model" {
   explore([], 7)
+}
+
+// Tries every move from every step, on every way to go on with calls and returns.
+fn explore_skipping(run: [Happening], steps: Int) {
+  var model = Model { ..Model.new(run, []), skips: [:x] }
+  if model.run.size <= run.size { return }  // The last return can't happen.
+  if steps > 0 {
+    for next in [Happening.call(:x, none, none), :call(:y, none, none), :leave(none)] {
+      explore_skipping(run + [next], steps - 1)
+    }
+
+    return
+  }
+
+  var debugger = model.debugger()
+  for from in 0..=run.size {
+    for move in Move.all {
+      for is_back in [false, true] {
+        model.perform(edit debugger, :jump(u8(from)))
+        model.perform(edit debugger, :travel(move, is_back))
+      }
+    }
+  }
+}
+
+test "every short run of skipped and other calls is crossed as in the model" {
+  explore_skipping([], 7)
 }
 
 const vocabulary = """

@@ -8,20 +8,25 @@ pub table Direction | delta: Int {
 
 pub type Stride = into | over | out | onward
 
-// A move that's under way. `frame` is the one that was running at the step `from`.
-pub data Travel { stride: Stride, direction: Direction, from: Int, frame: Int }
+// A move that's under way. `frame` is the one that was running at the step `from`. `leaving` begins
+// as that too, and then is the last skipped call that the move would have ended in.
+pub data Travel { stride: Stride, direction: Direction, from: Int, frame: Int, leaving: Int }
 
-// Whether the travel is complete when it reaches a step where `frame` is running. Frames are
-// numbered in the order of their calls, so in either direction a greater one is inside a call that
-// was made from this frame, and a lesser one is further out.
-pub fn Travel.has_arrived(self, frame: Int) -> Bool {
+// Whether the travel is complete at a step where `frame` is running, unless that's skipped. Frames
+// are numbered in the order of their calls, so until a frame is left, in either direction, a
+// greater one is inside a call that was made from it, and the first lesser one is its caller.
+pub fn Travel.may_end_in(self, frame: Int) -> Bool {
   match @stride {
     :into => true
-    :over => frame <= @frame
-    :out => frame < @frame
+    :over => frame < @leaving or frame == @frame
+    :out => frame < @leaving
     :onward => false
   }
 }
+
+// `next` stops in the call that it left from even if that's skipped, since stepping over a call has
+// to come back to the same frame.
+pub fn Travel.stays_in(self, frame: Int) -> Bool { @stride is :over and frame == @frame }
 
 // Whether the innermost of these calls is in a file on the list.
 pub spec fn is_skipped(trace: Trace, skips: Set<Text>, calls: [OpenCall]) -> Bool {
@@ -30,13 +35,21 @@ pub spec fn is_skipped(trace: Trace, skips: Set<Text>, calls: [OpenCall]) -> Boo
     and skips.has(call.location.file)
 }
 
+// What's left of a stack from its innermost call that isn't skipped.
+pub spec fn past_skipped(trace: Trace, skips: Set<Text>, calls: [OpenCall]) -> [OpenCall] {
+  claim result.size <= calls.size and not is_skipped(trace, skips, result)
+
+  if is_skipped(trace, skips, calls) { past_skipped(trace, skips, calls[1..]) } else { calls }
+}
+
 // Where a travel is complete, in terms of a replay of the trace.
 pub spec fn Travel.is_destination(self, trace: Trace, skips: Set<Text>, step: Int) -> Bool {
   (before, now) = (replayed_stack(trace.events, @from), replayed_stack(trace.events, step))
+  is_out = before.size > 0 and now.size <= past_skipped(trace, skips, before[1..]).size
   match @stride {
     :into => not is_skipped(trace, skips, now)
-    :over => now.size <= before.size
-    :out => now.size < before.size
+    :over => is_out or now.first()?.call == before.first()?.call
+    :out => is_out
     :onward => false
   }
 }
