@@ -255,6 +255,17 @@ test "a long travel refuses other requests, and can be interrupted" {
   })
 }
 
+test "a step through a long skipped call is one travel, and can be interrupted" {
+  with_server(() => {
+    last_step = upload_long_trace("a")
+    expect send("a", "skip a.c\nstep\nunskip a.c\ninterrupt\n")
+      == "ok\nok traveling\nerror traveling only interrupt is accepted until the travel stops\n"
+        + "ok\n{on_line_2(2 * steps_per_slice)}stopped interrupted\n"
+    expect send("a", "step\n") == "ok traveling\n{on_line_2(last_step)}stopped end\n"
+    expect send("b", "skips\n") == "ok 0 files\n"
+  })
+}
+
 test "half of a request doesn't hold up a travel" {
   with_server(() => {
     position = on_line_2(upload_long_trace("a"))

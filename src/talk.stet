@@ -32,7 +32,7 @@ const reclaim_time = 1s
 
 const never_woken = tasks.Notify.new()
 
-// The most that a session holds besides its trace, in breakpoints, watches and an unread reply.
+// The most that a session holds besides its trace: breakpoints, watches, skips and an unread reply.
 const session_memory = 8 << 20
 
 // The listener would fill half of the memory with sessions. But traces may take half already, and

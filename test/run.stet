@@ -154,6 +154,31 @@ fn browse_most_holders(edit client: Client) {
   client.ask("exceptions", "ok 100 of {calls} exceptions")
 }
 
+// Its name is nearly as long as a line can be.
+fn long_file(n: Int) -> Text { "{"f".repeat(4080)}{n.zero_pad(3)}" }
+
+// With a full list, each move crosses the longest trace, and then the deepest stack.
+fn cross_largest_library(edit client: Client) {
+  for n in 0..256 { client.ask("skip {long_file(n)}", "ok") }
+
+  client.ask("skips", "ok 256 files")
+  library = "call f {long_file(255)}:1\n{"line 2\n".repeat(max_steps - 3)}return\n"
+  client.ask("upload\ncall main a.c:1 n=7\n{library}end", "ok 1000000 steps")
+  for move in ["step", "step", "step back"] {
+    client.travel(move, "stopped arrived")
+    client.ask("print n", "ok 7")
+  }
+
+  client.ask("unskip {long_file(0)}", "ok")
+  client.ask("skip a.c", "ok")
+  client.ask("upload\n{runaway_recursion()}end", "ok 1000000 steps")
+  for move in ["step back", "next back", "finish back"] {
+    client.travel("step", "stopped end")
+    client.travel(move, "stopped arrived")
+    client.ask("stack", "ok 0 of 0 frames")
+  }
+}
+
 fn survive_short_memory(edit client: Client) {
   client.ask("upload\ncall main a.c:1 n=5\nend", "ok 1 steps")
   client.ask("goto 1", "ok")
@@ -179,8 +204,8 @@ fn retry_with_shorter_trace(edit client: Client) {
 // Of a megabyte each. That's more than the sockets hold, so the server is left with one.
 const unread_replies = 16
 
-// Connects, and makes the server hold all that it can without a trace: the largest breakpoints and
-// watches, and a reply that isn't read. Returns none if the server is full.
+// Connects, and makes the server hold all that it can without a trace: the largest breakpoints,
+// watches and skips, and a reply that isn't read. Returns none if the server is full.
 fn hoarder(port: net.Port) -> Client? {
   var client = Client.new(port)
   client.send("breakpoints\n")
@@ -190,6 +215,7 @@ fn hoarder(port: net.Port) -> Client? {
   for n in 0..256 {
     client.ask("break call f if {condition}", "ok breakpoint")
     client.ask("watch {"v".repeat(4000)}{n}", "ok")
+    client.ask("skip {long_file(n)}", "ok")
   }
 
   client.send("breakpoints\n".repeat(unread_replies))
@@ -298,6 +324,11 @@ fn main() {
     var client = Client.new(port)
     browse_most_exceptions(edit client)
     browse_most_holders(edit client)
+  })
+
+  with_server(port, "3G", () => {
+    var client = Client.new(port)
+    cross_largest_library(edit client)
   })
 
   with_server(port, "300M", () => {
