@@ -270,24 +270,32 @@ fn Debugger.take_step(edit self) -> Stop? {
     none => @step == old @step + travel.direction.delta
   }
 
-  var travel = @travel.take() else panic("only a travel takes steps")
+  // Taking the travel out and putting it back at each step would slow every move.
+  travel = @travel else panic("only a travel takes steps")
   next = @step + travel.direction.delta
-  if next < 0 { return :start }
-  if next > @trace.last_step() { return :end }
+  if next < 0 { return @stop_at(@step, :start) }
+  if next > @trace.last_step() { return @stop_at(@step, :end) }
 
   proof frames_tell_arrival(@trace, @breakpoints, @skips, travel, next)
   hits = @hits_at(next)
-  @step = next
-  if not hits.is_empty() { return :breakpoints(hits) }
+  if not hits.is_empty() { return @stop_at(next, :breakpoints(hits)) }
 
   frame = @trace.places[next].frame
   if travel.may_end_in(frame) {
-    if travel.stays_in(frame) or not @skips_frame(frame) { return :arrived }
-    travel.leaving = frame
+    if travel.stays_in(frame) or not @skips_frame(frame) { return @stop_at(next, :arrived) }
+    @travel = Travel { ..travel, leaving: frame }
   }
 
-  @travel = travel
+  @step = next
   none
+}
+
+fn Debugger.stop_at(edit self, step: Int, take stop: Stop) -> Stop {
+  require 0 <= step <= @trace.last_step()
+
+  @travel = none
+  @step = step
+  stop
 }
 
 pub spec fn Debugger.is_right_stop(self, travel: Travel, stop: Stop) -> Bool {
