@@ -1,30 +1,44 @@
 // The lemmas behind debugger.stet's claims about where a travel arrives.
 part of debugger
 
-// A travel only looks at frames' numbers, which tell it what the replayed stack would.
-proof fn frames_tell_arrival(
-  trace: Trace,
-  breakpoints: [Numbered],
-  skips: Set<Text>,
-  travel: Travel,
-  to: Int,
-) {
+// Whether a `next` or a `finish` is still within the call that it's leaving, and only skipped calls
+// lie between that and the caller that it's headed for.
+spec fn is_on_course(trace: Trace, skips: Set<Text>, travel: Travel, step: Int) -> Bool {
+  if travel.stride is :into | :onward { return true }
+  if travel.frame == outside { return travel.leaving == outside }
+
+  is_open(trace, travel.leaving, step)
+    and past_skipped(trace, skips, replayed_stack(trace.events, travel.leaving - 1))
+      == past_skipped(trace, skips, replayed_stack(trace.events, travel.frame - 1))
+}
+
+// A travel only looks at frames' numbers and files, which tell it what the replayed stack would.
+proof fn frames_tell_arrival(trace: Trace, skips: Set<Text>, travel: Travel, to: Int) {
   spec places = trace.places
 
   require 0 <= travel.from < places.size and travel.frame == places[travel.from].frame
-  require 0 <= to < places.size and is_clear(trace, breakpoints, skips, travel, to)
-  require if travel.direction is :forward { travel.from <= to } else { to <= travel.from }
+  require 0 <= to < places.size and is_on_course(trace, skips, travel, to - travel.direction.delta)
 
-  claim travel.may_end_in(places[to].frame) == travel.is_destination(trace, skips, to)
-  claim if travel.stride is :over | :out { trace.stays_as_deep(travel.from, to) }
-
-  prove every step in 0..places.size {
-    places[step].depth == replayed_stack(trace.events, step).size
-  } by {
-    stack_matches_replay(trace, step)
+  spec frame = places[to].frame
+  spec is_passed =
+    not travel.stays_in(frame) and is_skipped(trace, skips, replayed_stack(trace.events, to))
+  claim travel.is_destination(trace, skips, to) == (travel.may_end_in(frame) and not is_passed)
+  claim if not travel.may_end_in(frame) {
+    is_on_course(trace, skips, travel, to)
+  } else if is_passed {
+    is_on_course(trace, skips, Travel { ..travel, leaving: frame }, to)
+  } else {
+    is_right_arrival(trace, skips, travel, to)
   }
 
-  if travel.stride is :over | :out { frames_rank_as_depths(trace, travel.from, to) }
+  stack_matches_replay(trace, travel.from)
+  stack_matches_replay(trace, to)
+  if frame != outside { running_is_open(trace, to) }
+  if travel.stride is :over | :out and travel.frame != outside {
+    stack_matches_replay(trace, travel.leaving - 1)
+    leaves_only_to_caller(trace, travel.leaving, to - travel.direction.delta, to)
+    if is_open(trace, travel.leaving, to) { later_calls_are_deeper(trace, travel.leaving, to) }
+  }
 }
 
 // `next` is complete at any step of the frame that it left from.
@@ -41,20 +55,56 @@ proof fn own_steps_end_next(trace: Trace, skips: Set<Text>, travel: Travel) {
   }
 }
 
-proof fn arrives_rightly(debugger: Debugger, travel: Travel) {
+// A `next` whose first step goes into a call can't get further out than its own frame without
+// coming to a step of that frame.
+proof fn comes_back_first(trace: Trace, travel: Travel, to: Int) {
+  spec places = trace.places
+
+  require 0 <= travel.from < places.size and travel.frame == places[travel.from].frame
+  require is_over_call(trace, travel) and 0 <= to < places.size
+  require if travel.direction is :forward { travel.from < to } else { to < travel.from }
+  require every step, place in places {
+    if travel.passes(step, to) { place.frame != travel.frame }
+  }
+
+  require travel.frame != outside
+  decreases (to - travel.from).abs()
+
+  claim is_open(trace, travel.frame, to)
+
+  spec previous = to - travel.direction.delta
+  if previous == travel.from {
+    running_is_open(trace, travel.from)
+  } else {
+    comes_back_first(trace, travel, previous)
+  }
+
+  call_runs_at_once(trace, travel.from)
+}
+
+proof fn call_runs_at_once(trace: Trace, step: Int) {
+  require 0 <= step <= trace.events.size
+
+  spec frame = trace.places[step].frame
+  claim trace.places[frame].frame == frame
+
+  if frame != outside { running_is_open(trace, step) }
+}
+
+proof fn steps_over_call(debugger: Debugger, travel: Travel) {
   spec (trace, skips, step) = (debugger.trace, debugger.skips, debugger.step)
 
   require 0 <= travel.from < trace.places.size and travel.frame == trace.places[travel.from].frame
-  require debugger.is_right_stop(travel, :arrived)
+  require debugger.is_right_stop(travel, :arrived) and is_over_call(trace, travel)
 
-  claim is_right_arrival(trace, skips, travel, step)
-  claim if is_over_call(trace, travel) { trace.places[step].frame == travel.frame }
+  claim trace.places[step].frame == travel.frame
 
-  if travel.stride is :over | :out {
-    frames_tell_arrival(trace, debugger.breakpoints, skips, travel, step)
-    frames_rank_as_depths(trace, travel.from, step)
-    stack_matches_replay(trace, travel.from)
-    stack_matches_replay(trace, step)
-    if travel.frame != outside { stack_matches_replay(trace, travel.frame - 1) }
+  stack_matches_replay(trace, travel.from)
+  stack_matches_replay(trace, step)
+  if travel.frame != outside {
+    own_steps_end_next(trace, skips, travel)
+    comes_back_first(trace, travel, step)
+    later_calls_are_deeper(trace, travel.frame, step)
+    stack_matches_replay(trace, travel.frame - 1)
   }
 }

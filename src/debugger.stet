@@ -6,7 +6,8 @@ import ./breakpoint { Breakpoint }
 import ./refusal { refuse }
 import ./syntax { Name }
 import ./trace {
-  Trace, frames_rank_as_depths, named, outside, replayed_stack, stack_matches_replay,
+  Trace, is_open, later_calls_are_deeper, leaves_only_to_caller, named, outside, replayed_stack,
+  running_is_open, stack_matches_replay,
 }
 import ./travel { Direction, Stop, Stride, Travel, is_skipped, past_skipped }
 import ./writes { Variable }
@@ -42,6 +43,7 @@ pub type Debugger {
       and travel.frame == @trace.places[travel.from].frame
       and (if travel.direction is :forward { travel.from <= @step } else { @step <= travel.from })
       and is_clear(@trace, @breakpoints, @skips, travel, @step + travel.direction.delta)
+      and is_on_course(@trace, @skips, travel, @step)
   }
 
 // Whether nothing should have stopped a travel before it got to `to`.
@@ -201,6 +203,7 @@ fn Debugger.skips_frame(self, frame: Int) -> Bool {
 
 pub fn Debugger.depart(edit self, stride: Stride, direction: Direction) {
   frame = @trace.places[@step].frame
+  proof if frame != outside { running_is_open(@trace, @step) }
   @travel = Travel { stride, direction, from: @step, frame, leaving: frame }
 }
 
@@ -208,11 +211,8 @@ pub fn Debugger.depart(edit self, stride: Stride, direction: Direction) {
 pub fn Debugger.advance(edit self, max_steps: Size) -> Stop? {
   require @is_traveling()
 
-  claim identical(self, Debugger {
-    ..old self,
-    step: @step,
-    travel: if result is none { old @travel } else { none },
-  })
+  claim identical(self, Debugger { ..old self, step: @step, travel: @travel })
+  claim if result is none { @is_still_on(old @travel) } else { @travel is none }
 
   claim (@step - old @step).abs() <= max_steps
 
@@ -235,19 +235,39 @@ pub fn Debugger.advance(edit self, max_steps: Size) -> Stop? {
     }
   }
 
-  // **Arriving.** `step` goes one step, `finish` ends in the caller, and `next` ends in this call
-  // or its caller. All the calls further out are as they were.
+  // **`step` misses nothing:** each step that it passes is in a call whose file is on the list. So
+  // with an empty list, it goes one step.
+  claim if old @travel is some(travel) and travel.stride is :into {
+    every step in 0..@trace.places.size {
+      if travel.passes(step, @step) {
+        is_skipped(@trace, @skips, replayed_stack(@trace.events, step))
+      }
+    }
+  }
+
+  claim if old @travel is some(travel)
+      and travel.stride is :into
+      and result == :arrived
+      and @skips.is_empty() {
+    @step == travel.from + (if travel.direction is :forward { 1 } else { -1 })
+  }
+
+  // **Arriving.** `step` ends in no skipped call, `finish` ends in the nearest caller that isn't
+  // skipped, and `next` ends there or in this call. All the calls further out are as they were.
   claim if old @travel is some(travel) and result == :arrived {
     is_right_arrival(@trace, @skips, travel, @step)
   }
 
   proof if @travel is some(begun) { own_steps_end_next(@trace, @skips, begun) }
   for taken in 0..max_steps {
-    invariant identical(self, Debugger { ..old self, step: @step })
+    invariant identical(self, Debugger { ..old self, step: @step, travel: @travel })
+    invariant @is_still_on(old @travel)
     invariant @travel is some(travel) and @step == old @step + taken * travel.direction.delta
 
     if @take_step() is some(stop) {
-      proof if old @travel is some(begun) and stop is :arrived { arrives_rightly(self, begun) }
+      proof if old @travel is some(begun) and stop is :arrived and is_over_call(@trace, begun) {
+        steps_over_call(self, begun)
+      }
 
       return stop
     }
@@ -259,15 +279,16 @@ pub fn Debugger.advance(edit self, max_steps: Size) -> Stop? {
 fn Debugger.take_step(edit self) -> Stop? {
   require @is_traveling()
 
-  claim identical(self, Debugger {
-    ..old self,
-    step: @step,
-    travel: if result is none { old @travel } else { none },
-  })
+  claim identical(self, Debugger { ..old self, step: @step, travel: @travel })
+  claim if result is none { @is_still_on(old @travel) } else { @travel is none }
 
   claim old @travel is some(travel) and match result {
     some(stop) => @is_right_stop(travel, stop)
     none => @step == old @step + travel.direction.delta
+  }
+
+  claim if old @travel is some(travel) and result == :arrived {
+    is_right_arrival(@trace, @skips, travel, @step)
   }
 
   // Taking the travel out and putting it back at each step would slow every move.
@@ -276,7 +297,8 @@ fn Debugger.take_step(edit self) -> Stop? {
   if next < 0 { return @stop_at(@step, :start) }
   if next > @trace.last_step() { return @stop_at(@step, :end) }
 
-  proof frames_tell_arrival(@trace, @breakpoints, @skips, travel, next)
+  proof frames_tell_arrival(@trace, @skips, travel, next)
+  proof stack_matches_replay(@trace, next)
   hits = @hits_at(next)
   if not hits.is_empty() { return @stop_at(next, :breakpoints(hits)) }
 
@@ -296,6 +318,13 @@ fn Debugger.stop_at(edit self, step: Int, take stop: Stop) -> Stop {
   @travel = none
   @step = step
   stop
+}
+
+// Whether that travel is under way, however far out it has got since.
+pub spec fn Debugger.is_still_on(self, earlier: Travel?) -> Bool {
+  earlier is some(begun)
+    and @travel is some(travel)
+    and travel == Travel { ..begun, leaving: travel.leaving }
 }
 
 pub spec fn Debugger.is_right_stop(self, travel: Travel, stop: Stop) -> Bool {
@@ -337,11 +366,7 @@ spec fn is_right_arrival(trace: Trace, skips: Set<Text>, travel: Travel, step: I
   is_in_same_call = now.size == before.size
     and (before.is_empty() or now[0].call == before[0].call and now[1..] == before[1..])
   match travel.stride {
-    :into => if skips.is_empty() {
-      step == travel.from + (if travel.direction is :forward { 1 } else { -1 })
-    } else {
-      not is_skipped(trace, skips, now)
-    }
+    :into => not is_skipped(trace, skips, now)
     :over => is_in_same_call or is_in_caller
     :out => is_in_caller
     :onward => false

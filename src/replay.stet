@@ -91,13 +91,13 @@ pub proof fn frames_nest(trace: Trace, step: Int, earlier: Int) {
 }
 
 // Whether a frame has been called by `step`, and hasn't returned.
-spec fn is_open(trace: Trace, frame: Int, step: Int) -> Bool {
+pub spec fn is_open(trace: Trace, frame: Int, step: Int) -> Bool {
   outside < frame <= step < trace.places.size
     and every earlier in frame..step + 1 { trace.places[earlier].frame >= frame }
 }
 
 // While a frame is open, the stack is deeper than that frame just when a later call is running.
-proof fn later_calls_are_deeper(trace: Trace, frame: Int, step: Int) {
+pub proof fn later_calls_are_deeper(trace: Trace, frame: Int, step: Int) {
   require is_open(trace, frame, step)
   decreases step
 
@@ -111,56 +111,24 @@ proof fn later_calls_are_deeper(trace: Trace, frame: Int, step: Int) {
   if running > frame { later_calls_are_deeper(trace, frame, running - 1) }
 }
 
-// Going either way from a step, its frame stays open until the stack first gets shallower, and
-// that step is in its caller.
-proof fn leaves_only_to_caller(trace: Trace, from: Int, to: Int) {
-  require 0 <= from <= trace.events.size and 0 <= to <= trace.events.size
-  require trace.places[from].frame != outside and trace.stays_as_deep(from, to)
-  decreases to
+// The frame that's running at a step is open there.
+pub proof fn running_is_open(trace: Trace, step: Int) {
+  require 0 <= step <= trace.events.size and trace.places[step].frame != outside
 
-  spec frame = trace.places[from].frame
+  spec frame = trace.places[step].frame
+  claim is_open(trace, frame, step)
+
+  prove every earlier in frame..step + 1 { trace.places[earlier].frame >= frame } by {
+    frames_nest(trace, step, earlier)
+  }
+}
+
+// One step either way, an open frame is still open, or else its caller is running.
+pub proof fn leaves_only_to_caller(trace: Trace, frame: Int, from: Int, to: Int) {
+  require is_open(trace, frame, from)
+  require 0 <= to <= trace.events.size and from - 1 <= to <= from + 1
+
   claim is_open(trace, frame, to) or trace.places[to].is_at(trace.places[frame - 1])
-
-  stack_matches_replay(trace, from)
-  stack_matches_replay(trace, frame - 1)
-  if to <= from {
-    prove every step in frame..from + 1 { trace.places[step].frame >= frame } by {
-      frames_nest(trace, from, step)
-    }
-  } else {
-    leaves_only_to_caller(trace, from, to - 1)
-
-    // The frame was open a step earlier, so only its own return or unwind can have closed it.
-    prove is_open(trace, frame, to - 1)
-  }
-}
-
-// Whether the stack is as deep as it is at `from`, or deeper, at every step between that and `to`.
-pub spec fn Trace.stays_as_deep(self, from: Int, to: Int) -> Bool {
-  every step in 0..@places.size {
-    if from < step < to or to < step < from {
-      0 <= from < @places.size and @places[step].depth >= @places[from].depth
-    }
-  }
-}
-
-// So until then, comparing two frames' numbers is as good as comparing their depths.
-pub proof fn frames_rank_as_depths(trace: Trace, from: Int, to: Int) {
-  require 0 <= from <= trace.events.size and 0 <= to <= trace.events.size
-  require trace.stays_as_deep(from, to)
-
-  spec (start, now) = (trace.places[from], trace.places[to])
-  claim (now.frame == start.frame) == (now.depth == start.depth)
-  claim (now.frame < start.frame) == (now.depth < start.depth)
-  claim if now.depth < start.depth { now.is_at(trace.places[start.frame - 1]) }
-
-  stack_matches_replay(trace, from)
-  stack_matches_replay(trace, to)
-  if start.frame != outside {
-    stack_matches_replay(trace, start.frame - 1)
-    leaves_only_to_caller(trace, from, to)
-    if is_open(trace, start.frame, to) { later_calls_are_deeper(trace, start.frame, to) }
-  }
 }
 
 // ## Values

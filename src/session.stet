@@ -69,9 +69,10 @@ pub fn respond(edit debugger: Debugger, request: Request) -> Action {
     (result is :close) == (request is :quit) and (result is :read_upload) == (request is :upload)
   }
 
-  // **Breakpoints and watches.** A request adds or removes just the one that it names.
+  // **Breakpoints, watches and skips.** A request adds or removes just the one that it names.
   claim if succeeds { has_right_breakpoints(old debugger, request, debugger) }
   claim if succeeds { has_right_watches(old debugger, request, debugger) }
+  claim if succeeds { has_right_skips(old debugger, request, debugger) }
 
   // And none is refused without a reason.
   claim if not was_traveling and request is not :query(_) {
@@ -155,6 +156,15 @@ spec fn has_right_watches(before: Debugger, request: Request, after: Debugger) -
   }
 }
 
+spec fn has_right_skips(before: Debugger, request: Request, after: Debugger) -> Bool {
+  (earlier, now) = (before.skips.keys(), after.skips.keys())
+  match request {
+    :skip(file) if not before.skips.has(file) => now == earlier + [file]
+    :unskip(file) => now == earlier.filter(each => each != file)
+    else => now == earlier
+  }
+}
+
 // Whether a stopped session can carry out a request. The limits are those in README.md.
 spec fn is_possible(debugger: Debugger, request: Request) -> Bool {
   match request {
@@ -179,10 +189,11 @@ pub fn finish_upload(edit debugger: Debugger, take upload: Upload) -> Text {
     debugger.step == 0 and debugger.trace.events == (old upload).trace.events
   }
 
-  // Breakpoints and watches stay.
+  // Breakpoints, watches and skips stay.
   claim debugger.breakpoints == old debugger.breakpoints
     and debugger.last_id == old debugger.last_id
   claim debugger.watches == old debugger.watches
+  claim identical(debugger.skips, old debugger.skips)
 
   trace = upload.finish() catch refusal { return refusal.line() }
   debugger.load(trace)
@@ -200,6 +211,8 @@ pub fn travel_on(edit debugger: Debugger) -> Text? {
       debugger.is_right_stop(travel, stop) and notice == report.stop_notice(debugger, stop)
     }
   }
+
+  claim if succeeds and result is none { debugger.is_still_on(old debugger.travel) }
 
   // **A slice** always gets somewhere, and an interruption never waits for more than 4,096 tests
   // and one more step.

@@ -167,6 +167,8 @@ fn finish_travel(edit connection: listener.Connection, edit debugger: Debugger) 
   connection.flush()
   connection.mark_idle()
   while Clock.monotonic() < deadline {
+    invariant debugger.is_still_on(old debugger.travel)
+
     if session.travel_on(edit debugger) is some(notice) { return notice }
     give_way()
   }
