@@ -90,6 +90,38 @@ If the run died of an exception, `failure` goes straight to where it was first t
 
 From there, `changed by` or `next back` leads toward the cause, and `break catch Zero` and `continue` find who caught it on its way out.
 
+## Skipping a library
+Name the files that you don't want to read. `step` then passes over their calls, but still stops where they call your code, and `finish` goes all the way out:
+
+    > upload
+    > call main app.py:1
+    > call sort lib.py:10
+    > call merge lib.py:20
+    > call key app.py:8 x=1
+    > return 1
+    > call key app.py:8 x=2
+    > return 2
+    > return
+    > return
+    > end
+    ok 9 steps
+    > skip lib.py
+    ok
+    > goto 1
+    at 1 depth 1 in main app.py:1
+    event call main app.py:1
+    ok
+    > step
+    ok traveling
+    at 4 depth 4 in key app.py:8
+    event call key app.py:8 x=1
+    stopped arrived
+    > finish
+    ok traveling
+    at 9 depth 1 in main app.py:1
+    event return
+    stopped arrived
+
 ## Traces
 A trace has one event on each line, which may be indented. Step n is the moment just after its nth line, and step 0 is before the first. So a call's step is inside the new frame, and a return's is back in the caller. A trace may end with calls still open.
 
@@ -113,7 +145,7 @@ Each request gets one reply, whose last line begins with `ok` or `error`. Parts 
 
 | Request | What it does |
 |-|-|
-| `upload`, the trace, and `end` | Replaces the trace, and goes to step 0. Breakpoints and watches stay |
+| `upload`, the trace, and `end` | Replaces the trace, and goes to step 0. Breakpoints, watches and skipped files stay |
 | `step [back]` | Travels one step, into any call |
 | `next [back]` | Travels to the nearest step of this frame, over any call, or to the caller if there's none |
 | `finish [back]` | Travels out to the caller: just after this call, or just before it |
@@ -135,6 +167,8 @@ Each request gets one reply, whose last line begins with `ok` or `error`. Parts 
 | `break uncaught TYPE [if CONDITION]` | Does the same, but only if that exception is uncaught |
 | `break catch TYPE [if CONDITION]` | Stops at each `catch` of an exception of that type |
 | `breakpoints`, `delete ID` | Lists breakpoints, or removes one |
+| `skip FILE`, `unskip FILE` | Has `step`, `next` and `finish` pass over a file's calls, or no longer |
+| `skips` | Lists the skipped files, in the order added |
 | `quit` | Closes the connection |
 
 **Names.** A name means the frame's own variable if it has one by then, and otherwise the global one. `::NAME` always means the global one.
@@ -145,17 +179,22 @@ Each request gets one reply, whose last line begins with `ok` or `error`. Parts 
 
 **Traveling.** The four moves reply `ok traveling`. Until the travel stops, every request but `interrupt` is refused. You're then sent the position, its exception, the watched variables, and one of `stopped breakpoint ID...`, `stopped arrived`, `stopped start`, `stopped end` or `stopped interrupted`. A breakpoint stops any of the four, but not at the step that it leaves from.
 
+**Skipping.** A call is skipped if its file is on the list, spelled as in the trace. A step with no open call never is. In either direction, and all in one travel:
+- `step` goes on to the nearest step whose running call isn't skipped, which may be in a callback.
+- `next` and `finish` go on outward to the nearest caller that isn't skipped, past any further callbacks.
+- A breakpoint, `goto` or `failure` can still put you in a skipped call. There, `next` goes through that call's own steps as usual, and `step` or `finish` takes you back to your code.
+
 **Piped scripts.** You can send a whole script, close your sending side, and read until the server closes.
 - Every request gets its reply, in order, and every `ok traveling` is followed by one stop, or by a `bye`.
 - A travel goes on for up to 10 seconds after the server sees the input end. If it needs longer, it ends with `stopped interrupted`, so keep your sending side open for such a search.
 - Requests don't wait for a travel. An `interrupt` ends it, and any other that's read during it gets `error traveling`, even `print` or `quit`. So make the move your last line, and `watch` the variables that you want beforehand: the stop shows their values.
 - End each line with a line feed, and each upload with `end`. One that's unfinished when the input ends isn't carried out. It gets one `error syntax`, or the error that it had already earned.
 
-**Errors** are `error CODE MESSAGE`, and change nothing. The code is `unknown` (not a request), `syntax`, `bad_trace` (an event that can't happen), `missing` (no such step, frame, breakpoint, watch or failure), `limit`, `full` (the server is short of memory), `traveling` or `not_traveling`. When the server ends a session, it sends `bye idle`, `bye full` or `bye shutdown`.
+**Errors** are `error CODE MESSAGE`, and change nothing. The code is `unknown` (not a request), `syntax`, `bad_trace` (an event that can't happen), `missing` (no such step, frame, breakpoint, watch, skipped file or failure), `limit`, `full` (the server is short of memory), `traveling` or `not_traveling`. When the server ends a session, it sends `bye idle`, `bye full` or `bye shutdown`.
 
 **Silence.** Once you've had a trace, you may be silent for 8 hours anywhere: between requests, in a line or in an upload. So may anyone within an upload, unless its `upload` line was refused. Otherwise you have a minute, and a bad or empty upload doesn't count as a trace. A longer silence gets `bye idle`.
 
-**Limits.** A line has up to 4,096 bytes. A trace has up to a million steps, a million arguments and 64 MiB. A session has up to 256 breakpoints of 64 comparisons each, and 256 watches. The largest traces load in a second or two, and take 130 to 500 MB each. Uploads are refused while the server is using over half of its memory, which you can set as in `STET_MEMORY=4G`. There's room for a session for each 64 MB of it, and a further client gets `bye full`.
+**Limits.** A line has up to 4,096 bytes. A trace has up to a million steps, a million arguments and 64 MiB. A session has up to 256 breakpoints of 64 comparisons each, 256 watches and 256 skipped files. The largest traces load in a second or two, and take 130 to 500 MB each. Uploads are refused while the server is using over half of its memory, which you can set as in `STET_MEMORY=4G`. There's room for a session for each 64 MB of it, and a further client gets `bye full`.
 
 ## What's proved
 These hold for every trace and every request, once their lines have been parsed. "A replay" is a plain run through the trace from its start (src/replay.stet and src/unwinding.stet).
@@ -166,11 +205,11 @@ These hold for every trace and every request, once their lines have been parsed.
 - **Failure.** `failure` goes to the `throw` of the uncaught exception with the highest step. It's refused only if there's none, or while traveling.
 - **Breakpoints.** A travel never passes a breakpoint whose condition holds, in either direction, and stops for one only if it does hold. The stop has exactly those that were hit. So `break uncaught *` stops at the `throw` of each uncaught exception that a travel reaches, and nowhere else. Wording that as a `stopped` row is only tested.
 - **Conditions.** Each operator compares numbers as exact arithmetic does, however they're spelled, and texts by their bytes. Comparing two values can't fail. A number keeps its spelling when it's read. Which words are numbers, how a quoted text is read and shown, and how a condition's words are grouped are only tested.
-- **Moves.** Unless a breakpoint, an interruption or either end of the trace stops it, `step` goes one step, `finish` goes to the nearest step in the caller, and `next` goes to the nearest in this call or its caller. The calls further out are at the lines that they were. A `next` over a call ends in the very frame that it left from, however the calls recurse, and whether that one returns or is unwound.
+- **Moves.** Unless a breakpoint, an interruption or either end of the trace stops it, `step` goes to the nearest step that isn't in a skipped call, `finish` goes to the nearest step in the first caller that isn't skipped, and `next` goes to the nearest in this call or that caller. After those two, the calls further out are at the lines that they were. `step` never passes a step of your own code, and with an empty list it goes one step. A `next` over a call ends in the very frame that it left from, however the calls recurse, whatever is skipped, and whether that one returns or is unwound.
 - **Traveling.** Every request but `interrupt` is refused, and `interrupt` ends the travel where it is. Until the input ends, it's looked at after every slice of travel. A slice always gets somewhere, and goes at most one step past 4,096 tests, counting each step, breakpoint and comparison. How long those take is only tested.
 - **After the input has ended,** a travel that's carried on ends at its right stop or as interrupted, and makes the rows for that stop, unless the server shuts down or the connection breaks. That it is carried on, that it gets its 10 seconds, and that the stop is sent just once are only tested.
-- **Changes to a session.** `break`, `delete`, `watch` and `unwatch` add or remove just the one that they name, and no id is used again. A stopped session refuses them, and `goto`, only if what they name is missing or a limit has been reached. A refused request or upload changes nothing in the session, and only `quit` asks to end it. That the connection stays open after a refusal is only tested.
-- **Uploads.** An upload is read up to its first `end`, and is refused if the input ends before that. If it's accepted, the trace has the event of each line before that, in order, and no other, and the breakpoints and watches stay. A line is taken if it parses, can happen and is within the limits, unless the server is short of memory or has refused an earlier line. Which line an error names is only tested, as is dropping the lines of an upload that was refused at once.
+- **Changes to a session.** `break`, `delete`, `watch`, `unwatch`, `skip` and `unskip` add or remove just the one that they name, and no id is used again. A stopped session refuses them, and `goto`, only if what they name is missing or a limit has been reached. A refused request or upload changes nothing in the session, and only `quit` asks to end it. That the connection stays open after a refusal is only tested, as are the rows that `skips` shows.
+- **Uploads.** An upload is read up to its first `end`, and is refused if the input ends before that. If it's accepted, the trace has the event of each line before that, in order, and no other, and the breakpoints, watches and skipped files stay. A line is taken if it parses, can happen and is within the limits, unless the server is short of memory or has refused an earlier line. Which line an error names is only tested, as is dropping the lines of an upload that was refused at once.
 
 Some claims assume that the functions which read a value or word a reply return. Indexes and arithmetic are checked at run time, where a failure would end only that session.
 
