@@ -78,17 +78,6 @@ proof fn comes_back_first(trace: Trace, travel: Travel, to: Int) {
   } else {
     comes_back_first(trace, travel, previous)
   }
-
-  call_runs_at_once(trace, travel.from)
-}
-
-proof fn call_runs_at_once(trace: Trace, step: Int) {
-  require 0 <= step <= trace.events.size
-
-  spec frame = trace.places[step].frame
-  claim trace.places[frame].frame == frame
-
-  if frame != outside { running_is_open(trace, step) }
 }
 
 proof fn steps_over_call(debugger: Debugger, travel: Travel) {
