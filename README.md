@@ -197,21 +197,25 @@ Each request gets one reply, whose last line begins with `ok` or `error`. Parts 
 **Limits.** A line has up to 4,096 bytes. A trace has up to a million steps, a million arguments and 64 MiB. A session has up to 256 breakpoints of 64 comparisons each, 256 watches and 256 skipped files. The largest traces load in a second or two, and take 130 to 500 MB each. Uploads are refused while the server is using over half of its memory, which you can set as in `STET_MEMORY=4G`. There's room for a session for each 64 MB of it, and a further client gets `bye full`.
 
 ## What's proved
-These hold for every trace and every request, once their lines have been parsed. "A replay" is a plain run through the trace from its start (src/replay.stet and src/unwinding.stet).
+These hold for every trace and every request, once their lines have been parsed. "A replay" is a plain run through the trace from its start (src/replay.stet and src/unwinding.stet). Reading your lines from the connection, parsing them, and wording and sending the replies are only tested, for all of these rules.
 - **Stack and values.** The stack at a step, each variable's value, and which variables a frame has are what a replay gives. So they don't depend on how you arrived. The rows that `stack`, `locals` and `globals` make of them are only tested, as are the `at` and `event` rows.
 - **Names.** `print`, `changed` and each watch show the variable that the name means in the frame that was asked for. `print` and `changed` are refused only for a frame that isn't there, or while traveling. Every stop shows every watch, in order.
-- **Last change.** The step that `changed` names did change the variable, and no step between that one and the current one did. If it says `never`, there was none. The two values are those from just before and after that step.
-- **Exceptions.** Which call holds which exception at a step is what a replay gives, and no two calls hold the same one. So is each fate: an uncaught exception was rethrown after every time that it was caught or replaced, and any other is never held after the step that its fate names. A stop has the row of the right exception, with that fate. How a fate is worded, the `holding` in a frame's row, and which rows `exceptions` lists are only tested.
+- **Last change.** `changed` names the last step before the current one that changed the variable, or says `never` if no earlier step did. The two values are those from just before and after that step.
+- **Exceptions.** Which call holds which exception at a step is what a replay gives, and no two calls hold the same one. Each fate is also what a replay gives. An exception that was caught or replaced is uncaught only if it was rethrown afterward, and no call holds one after the step that its fate names. A stop shows the right exception, with its fate. The `holding` in a frame's row and which rows `exceptions` lists are only tested.
 - **Failure.** `failure` goes to the `throw` of the uncaught exception with the highest step. It's refused only if there's none, or while traveling.
-- **Breakpoints.** A travel never passes a breakpoint whose condition holds, in either direction, and stops for one only if it does hold. The stop has exactly those that were hit. So `break uncaught *` stops at the `throw` of each uncaught exception that a travel reaches, and nowhere else. Wording that as a `stopped` row is only tested.
+- **Breakpoints.** A travel never passes a breakpoint whose condition holds, in either direction, and stops for one only if it does hold. The stop has exactly those that were hit. So `break uncaught *` stops at the `throw` of each uncaught exception that a travel reaches, and nowhere else.
 - **Conditions.** Each operator compares numbers as exact arithmetic does, however they're spelled, and texts by their bytes. Comparing two values can't fail. A number keeps its spelling when it's read. Which words are numbers, how a quoted text is read and shown, and how a condition's words are grouped are only tested.
-- **Moves.** Unless a breakpoint, an interruption or either end of the trace stops it, `step` goes to the nearest step that isn't in a skipped call, `finish` goes to the nearest step in the first caller that isn't skipped, and `next` goes to the nearest in this call or that caller. After those two, the calls further out are at the lines that they were. `step` never passes a step of your own code, and with an empty list it goes one step. A `next` over a call ends in the very frame that it left from, however the calls recurse, whatever is skipped, and whether that one returns or is unwound.
-- **Traveling.** Every request but `interrupt` is refused, and `interrupt` ends the travel where it is. Until the input ends, it's looked at after every slice of travel. A slice always gets somewhere, and goes at most one step past 4,096 tests, counting each step, breakpoint and comparison. How long those take is only tested.
-- **After the input has ended,** a travel that's carried on ends at its right stop or as interrupted, and makes the rows for that stop, unless the server shuts down or the connection breaks. That it is carried on, that it gets its 10 seconds, and that the stop is sent just once are only tested.
-- **Changes to a session.** `break`, `delete`, `watch`, `unwatch`, `skip` and `unskip` add or remove just the one that they name, and no id is used again. A stopped session refuses them, and `goto`, only if what they name is missing or a limit has been reached. A refused request or upload changes nothing in the session, and only `quit` asks to end it. That the connection stays open after a refusal is only tested, as are the rows that `skips` shows.
-- **Uploads.** An upload is read up to its first `end`, and is refused if the input ends before that. If it's accepted, the trace has the event of each line before that, in order, and no other, and the breakpoints, watches and skipped files stay. A line is taken if it parses, can happen and is within the limits, unless the server is short of memory or has refused an earlier line. Which line an error names is only tested, as is dropping the lines of an upload that was refused at once.
+- **Moves.** In either direction, unless a breakpoint, an interruption or an end of the trace comes first:
+  - `step` goes to the nearest step whose running call isn't skipped. So it misses no step in a file that you haven't listed, and with an empty list it goes one step.
+  - `finish` goes to the nearest step in the first caller that isn't skipped, or with no open call if there's no such caller.
+  - `next` goes to the nearest step in this call, even if that's skipped, or else where `finish` would. Over a call, it comes back to the very frame that it left, however the calls recurse, and whether they return or are unwound.
+  - After `next` or `finish`, the calls further out are still at the same lines.
+- **Traveling.** Every request but `interrupt` is refused, and `interrupt` ends the travel where it is. A travel always makes progress, and pauses within one step of every 4,096 tests, counting each step, breakpoint and comparison. That your `interrupt` is read in those pauses, and how soon, are only tested.
+- **After the input has ended,** a travel that goes on ends at its right stop or as interrupted, unless the server shuts down or the connection breaks. That it does go on, gets its 10 seconds, and sends just one stop is only tested.
+- **Changes to a session.** `break`, `delete`, `watch`, `unwatch`, `skip` and `unskip` add or remove just the one that they name, and no id is used again. A stopped session refuses them, and `goto`, only if what they name is missing or a limit has been reached. A refused request or upload changes nothing in the session, and only `quit` asks to end it. That the connection stays open after a refusal is only tested, as are the rows that `breakpoints` and `skips` show.
+- **Uploads.** An upload is read up to its first `end`, and is refused if the input ends before that, or if one of its events can't happen. If it's accepted, the trace has the event of each line, in order, and no other, and the breakpoints, watches and skipped files stay. That a good upload is accepted, up to the limits above, is only tested. So are which line an error names, and dropping the lines of an upload that was refused at once.
 
-Some claims assume that the functions which read a value or word a reply return. Indexes and arithmetic are checked at run time, where a failure would end only that session.
+Some claims assume that the functions which read a value or word a reply don't crash or hang. Indexes and arithmetic are checked at run time, where a failure would end only that session.
 
 ## What's only tested
 Besides what's named above: parsing, the wording and paging of replies, and the network, which includes pauses and timeouts, the errors for unfinished input, memory, shutdown, and keeping sessions apart. Generated sessions, and short runs of calls and exceptions in every order, are compared with a plain model (src/session.tests), and piped or paused sessions with ones that are neither (src/main.tests). test/run.stet runs the built server on the largest traces, fills it with clients, and interrupts, ends the input and shuts down in the middle of a travel.
