@@ -376,6 +376,34 @@ test "someone who is refused an upload can go on without sending its end" {
   })
 }
 
+// Puts " / " between rows, and shows an error by its code alone.
+fn in_brief(reply: Str) -> Text {
+  rows = reply.lines().map(row => match row.strip_prefix("error ") {
+    some(rest) => rest.cut(' ').0
+    none => row
+  })
+
+  rows.join(" / ")
+}
+
+// Sends lines that have " / " between them, and returns the replies in the same way.
+fn run_script(connection: Str, script: Str) -> Text {
+  in_brief(send(connection, script.replace(" / ", "\n") + "\n"))
+}
+
+const short_upload = "upload / call main app:1 / end"
+const at_start = "at 0 depth 0 / ok"
+
+test "a request that's too long ends the dropping of a refused upload, and an event doesn't" {
+  long = "f".repeat(5000)
+  with_server(() => {
+    expect run_script("a", "{short_upload} / upload x / break call {long} / wehre / where")
+      == "ok 1 steps / syntax / limit / unknown / {at_start}"
+    expect run_script("b", "{short_upload} / upload x / call {long} a:1 / oops / end / where")
+      == "ok 1 steps / syntax / {at_start}"
+  })
+}
+
 // Sends a script on a new connection, closes the sending side, and returns the rows that arrive.
 // The server then has to close the connection, without a reset.
 fn pipe(script: Str) -> List<Text> {
