@@ -539,6 +539,31 @@ test "however a script ends, it gets the errors that it earned, and its travel's
   })
 }
 
+// The codes of the errors that a piped script gets.
+fn errors_of(script: Str) -> Text {
+  in_brief(pipe(script).filter(row => row.starts_with("error ")).join("\n"))
+}
+
+// The server holds about 4 KB of a line, so some of these sizes cut through the first word.
+const indents = [0, 2, 4094, 9000]
+const tail_sizes = [0, 4091, 4092, 4093, 4094, 4095, 4096, 4097, 4098, 20_000]
+
+test "after an upload that's refused at once, just the lines that name a request are answered" {
+  (start, refusal) = each(("upload x\n", "syntax"), ("continue\nupload\n", "traveling"))
+  (word, is_request) = each(("goto", true), ("gotos", false), ("xgoto", false), ("call", false))
+  ending = each("\n", "")
+  with_server(() => {
+    for indent in indents {
+      for tail_size in tail_sizes {
+        line = " ".repeat(indent) + word + " goto".repeat(4000).first_bytes(tail_size)
+        answer = if line.size > 4096 { "limit" } else { "syntax" }
+        expect errors_of(slow_session + start + line + ending)
+          == if is_request { "{refusal} / {answer}" } else { refusal }
+      }
+    }
+  })
+}
+
 test "a web page's request gets no reply, though it looks like input that has ended" {
   with_server(() => {
     reply = write_bytes("a", "POST / HTTP/1.1\r\nwhere\r\n\r\nwhere", 1s)
