@@ -520,7 +520,8 @@ const endings: List<(Text, Text, Text)> = [
   ("upload\n{"x".repeat(9000)}", "limit", "traveling"),
   ("upload trace.txt\n", "syntax", "syntax"),
   ("upload trace.txt\ncall g b:1\nend", "syntax", "syntax"),
-  ("upload trace.txt\n{" ".repeat(9000)}where", "syntax", "syntax"),
+  ("upload trace.txt\n{" ".repeat(9000)}where", "syntax limit", "syntax limit"),
+  ("upload trace.txt\nx{" ".repeat(9000)}where", "syntax", "syntax"),
   ("upload trace.txt\nend\nwher", "syntax syntax", "syntax syntax"),
   ("upload trace.txt\ninterrupt", "syntax syntax", "syntax syntax"),
 ]

@@ -8,6 +8,7 @@ import ./event { Event }
 import ./refusal { Refusal, refuse }
 import ./report
 import ./request
+import ./screen { Screen }
 import ./session { Action }
 import ./travel { Stop }
 import ./upload { Upload }
@@ -46,10 +47,14 @@ pub const options: listener.Options = listener.Options {
   memory_per_connection: 4 * session_memory,
 }
 
+// What's remembered of the input. `opening` is how the current line began, if it's too long to
+// keep.
+type Input { screen: Screen = Screen.new(), opening: List<u8> = [] }
+
 pub fn handle_connection(edit connection: listener.Connection) {
-  var debugger = Debugger.new(), is_in_upload = false
-  answer_requests(edit connection, edit debugger, edit is_in_upload) catch :closed {
-    refuse_unfinished_line(edit connection, is_in_upload)
+  var debugger = Debugger.new(), input = Input {}
+  answer_requests(edit connection, edit debugger, edit input) catch :closed {
+    refuse_unfinished_line(edit connection, edit input)
   }
 
   // She may have closed only her sending side, and still be reading.
@@ -65,11 +70,11 @@ pub fn handle_connection(edit connection: listener.Connection) {
 fn answer_requests(
   edit connection: listener.Connection,
   edit debugger: Debugger,
-  edit is_in_upload: Bool,
+  edit input: Input,
 ) {
   var has_had_trace = false
   loop {
-    action = next_action(edit connection, edit debugger, edit is_in_upload) catch Refusal(refusal) {
+    action = next_action(edit connection, edit debugger, edit input) catch Refusal(refusal) {
       connection.send(refusal.line())
 
       // A client that hasn't uploaded anything may be speaking some other protocol.
@@ -83,7 +88,7 @@ fn answer_requests(
       some(:read_upload) => {
         set_patience(edit connection, is_patient: true)
         connection.send(session.finish_upload(edit debugger, read_upload(edit connection)))
-        is_in_upload = false
+        input.screen.note_upload_read()
         has_had_trace = has_had_trace or debugger.has_trace()
         set_patience(edit connection, is_patient: has_had_trace)
       }
@@ -103,11 +108,11 @@ fn set_patience(edit connection: listener.Connection, is_patient: Bool) {
 }
 
 // Waits for a request and carries it out, or returns a notice if a travel stops first. It returns
-// none if only lines of a refused upload came.
+// none if the lines that came were all dropped.
 fn next_action(
   edit connection: listener.Connection,
   edit debugger: Debugger,
-  edit is_in_upload: Bool,
+  edit input: Input,
 ) -> Action? {
   // **Between slices,** the input is always looked at, and no slice follows a whole request.
   claim before session.travel_on(_) {
@@ -119,16 +124,10 @@ fn next_action(
   while debugger.is_traveling() {
     if session.travel_on(edit debugger) is some(notice) { return :reply(notice) }
     give_way()
-    if has_whole_line(edit connection) { break }
+    if has_whole_line(edit connection, edit input.opening) { break }
   }
 
-  line = if is_in_upload {
-    try skip_refused_upload(edit connection, edit is_in_upload)
-  } else {
-    read_line(edit connection)
-  }
-
-  is_in_upload = request.name_at_start(line) == "upload"
+  line = try read_admitted_line(edit connection, edit input)
   session.respond(edit debugger, request.parse(line))
 }
 
@@ -139,12 +138,14 @@ fn give_way() {
   if not tasks.yield_now() or listener.is_draining() { fail listener.EndReason.draining }
 }
 
-// Answers the line that the input ended in, unless skip_refused_upload would have dropped it.
-fn refuse_unfinished_line(edit connection: listener.Connection, is_in_upload: Bool) {
+// Answers the line that the input ended in, unless it's one to drop.
+fn refuse_unfinished_line(edit connection: listener.Connection, edit input: Input) {
   if connection.buffered().is_empty() { return }
-  is_request = request.name_at_start(connection.buffered()) is not none
+  add_to_opening(edit input.opening, connection.buffered())
   refusal = drop_unfinished(edit connection, "a line feed")
-  if not is_in_upload or is_request and refusal != overlong { connection.send(refusal.line()) }
+  if input.screen.admits(input.opening, is_overlong: refusal == overlong) {
+    connection.send(refusal.line())
+  }
 }
 
 // Goes on with a travel whose input has ended, and returns the notice of its stop.
@@ -177,20 +178,21 @@ fn finish_travel(edit connection: listener.Connection, edit debugger: Debugger) 
   report.stop_notice(debugger, :interrupted)
 }
 
-// Drops the lines of a refused upload that have arrived. A reply to each would block a client who
-// sends them all before she reads. But she may never send the `end`, so a request ends it too, and
-// is returned.
-fn skip_refused_upload(edit connection: listener.Connection, edit is_in_upload: Bool) -> List<u8>? {
+// Returns the next line to answer, or none once it has dropped all the lines that have arrived.
+fn read_admitted_line(edit connection: listener.Connection, edit input: Input) -> List<u8>? {
   loop {
-    line = read_line(edit connection) catch Refusal(_) { return none }
-    if request.name_at_start(line) is not none { return line }
-    is_in_upload = line.trim() != "end"
-    if not is_in_upload or not connection.buffered().has('\n') { return none }
+    line = read_line(edit connection, edit input.opening) catch Refusal(refusal) {
+      if input.screen.admits(replace(edit input.opening, []), is_overlong: true) { fail refusal }
+      return none
+    }
+
+    if input.screen.admits(line, is_overlong: false) { return line }
+    if not connection.buffered().has('\n') { return none }
   }
 }
 
 // Takes in what has arrived, without waiting for more.
-fn has_whole_line(edit connection: listener.Connection) -> Bool {
+fn has_whole_line(edit connection: listener.Connection, edit opening: List<u8>) -> Bool {
   // A line that never ends can't fill the memory, and is never cut down to a size that's allowed.
   claim if succeeds { result == connection.buffered().has('\n') }
   claim if succeeds and not result { connection.buffered_size() <= overlong_size }
@@ -201,25 +203,37 @@ fn has_whole_line(edit connection: listener.Connection) -> Bool {
   _ = connection.wait_for_more_input_or(never_woken, 0s, () => false)
   if connection.buffered().has('\n') { return true }
 
-  drop_excess(edit connection)  // Waiting for the end of an overlong line would hold up the travel.
+  // Waiting for the end of an overlong line would hold up the travel.
+  drop_excess(edit connection, edit opening)
   false
 }
 
 // Keeps only enough of an unfinished line to have it refused if it's too long.
-fn drop_excess(edit connection: listener.Connection) {
+fn drop_excess(edit connection: listener.Connection, edit opening: List<u8>) {
   excess = connection.buffered_size() - overlong_size
-  if excess > 0 { connection.skip(excess) }
+  if excess > 0 {
+    add_to_opening(edit opening, connection.buffered()[..excess])
+    connection.skip(excess)
+  }
 }
 
-// A line that's too long is skipped and refused. One that the input ends in is left in the buffer.
-fn read_line(edit connection: listener.Connection) -> List<u8> {
+// Adds the next part of a line. The indent is left out, so that there's room for the first word.
+fn add_to_opening(edit opening: List<u8>, part: [u8]) {
+  opening.extend(if opening.is_empty() { part.trim_start() } else { part })
+  opening.truncate(max_line_size)
+}
+
+// A line that's too long is skipped and refused, and `opening` is left with its start. One that the
+// input ends in is left in the buffer.
+fn read_line(edit connection: listener.Connection, edit opening: List<u8>) -> List<u8> {
   connection.read_line(max_line_size) catch :too_long {
     // If the input ended inside skip_line, nothing more could be sent.
     while not connection.buffered().has('\n') {
-      drop_excess(edit connection)
+      drop_excess(edit connection, edit opening)
       connection.fill_buffer()
     }
 
+    add_to_opening(edit opening, connection.buffered().cut('\n').0)
     connection.skip_line()
     fail overlong
   }
@@ -253,13 +267,13 @@ fn read_upload(edit connection: listener.Connection) -> Upload {
     every read_line returned earlier { earlier.trim() != "end" }
   }
 
-  var upload = Upload.new()
+  var upload = Upload.new(), unused_opening = List<u8>()
   loop {
     invariant if not upload.is_refused() {
       read_line.calls.size == upload.trace.events.size and were_sent(upload.trace.events)
     }
 
-    line = read_line(edit connection) catch failure {
+    line = read_line(edit connection, edit unused_opening) catch failure {
       match failure {
         Refusal(refusal) => upload.abandon(refusal)
         listener.EndReason(:closed) => break
