@@ -404,6 +404,25 @@ test "a request that's too long ends the dropping of a refused upload, and an ev
   })
 }
 
+test "a misspelled upload gets one error, and she keeps her session" {
+  start = each("uplaod / ", "Upload / ", "")
+  trace = "call main app:1 / {List.filled_by(1000, n => "set total {n}").join(" / ")} / end"
+  with_server(() => {
+    expect run_script("a", "{short_upload} / break call main / {start}{trace} / breakpoints")
+      == "ok 1 steps / ok breakpoint 1 / unknown / breakpoint 1 call main / ok 1 breakpoints"
+  })
+}
+
+test "typos still get their replies" {
+  with_server(() => {
+    expect run_script("a", "{short_upload} / wehre / wher / where")
+      == "ok 1 steps / unknown / unknown / {at_start}"
+    lines = "uplaod / call f a:1 /   line 2 / oops / return / end / line 3"
+    expect run_script("b", "{short_upload} / {lines} / where")
+      == "ok 1 steps / unknown / unknown / unknown / {at_start}"
+  })
+}
+
 // Sends a script on a new connection, closes the sending side, and returns the rows that arrive.
 // The server then has to close the connection, without a reset.
 fn pipe(script: Str) -> List<Text> {

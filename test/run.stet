@@ -115,6 +115,14 @@ fn upload_while_traveling(edit client: Client) {
   client.receive("stopped interrupted")
 }
 
+// The same goes for an upload whose first line is misspelled, or left out.
+fn misspell_upload(edit client: Client) {
+  for start in ["uplaod\n", "Upload\n", ""] {
+    client.ask("{start}{runaway_recursion()}end", "error unknown")
+    client.ask("breakpoints", "ok 256 breakpoints")
+  }
+}
+
 // This trace has as many steps as a trace can, and nearly as many bytes.
 fn browse_most_variables(edit client: Client) {
   padding = "x".repeat(44)
@@ -318,6 +326,7 @@ fn main() {
     browse_deepest_stack(edit client)
     interrupt_slowest_travel(edit client, edit other)
     upload_while_traveling(edit client)
+    misspell_upload(edit client)
   })
 
   with_server(port, "3G", () => {
