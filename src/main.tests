@@ -584,6 +584,81 @@ test "after an upload that's refused at once, just the lines that name a request
   })
 }
 
+// What a line begins with, or is.
+type Role = request | event | end | other
+
+// Lines that a client may send. `reply` is what each gets if it isn't dropped.
+table Line     | role: Role | reply: Str   | sent: Text {
+  query        | :request   | "ok 0 files" | " skips"
+  bad_query    | :request   | "syntax"     | `goto "`
+  long_query   | :request   | "limit"      | "break call {"f".repeat(9000)}"
+  good_upload  | :request   | "ok 1 steps" | "upload\ncall f a:1\nend"
+  bad_upload   | :request   | "bad_trace"  | "upload\nreturn\nend"
+  upload_x     | :request   | "syntax"     | "upload x"
+  long_upload  | :request   | "limit"      | "upload {"x".repeat(5000)}"
+  call         | :event     | "unknown"    | "call f a:1"
+  indented     | :event     | "unknown"    | "\t line 2"
+  bad_set      | :event     | "unknown"    | `set x "`
+  leave        | :event     | "unknown"    | "return\r"
+  throw        | :event     | "unknown"    | "throw A"
+  unwind       | :event     | "unknown"    | "unwind"
+  catch_it     | :event     | "unknown"    | "catch"
+  rethrow      | :event     | "unknown"    | "rethrow 1"
+  long_call    | :event     | "limit"      | "call {"f".repeat(9000)} a:1"
+  deep_line    | :event     | "limit"      | "{" ".repeat(9000)}line 2"
+  end          | :end       | "unknown"    | " end "
+  typo         | :other     | "unknown"    | "uplaod"
+  almost_event | :other     | "unknown"    | "calls f a:1"
+  almost_end   | :other     | "unknown"    | "end x"
+  blank        | :other     | "unknown"    | ""
+  spaces       | :other     | "unknown"    | " \t"
+  long_typo    | :other     | "limit"      | "x".repeat(9000)
+  long_end     | :other     | "limit"      | "end{" ".repeat(5000)}"
+}
+
+type Lines = List<Line> where it.size <= 30
+
+// The replies that README.md promises.
+fn replies_to(lines: [Line]) -> List<Str> {
+  line = lines.first() else return []
+  var rest = lines[1..]
+  if line is :upload_x { rest = past_dropped(rest, each => each.role is not :request) }
+  if line.reply == "unknown" { rest = past_dropped(rest, each => each.role is :event) }
+  [line.reply] + replies_to(rest)
+}
+
+fn past_dropped(lines: [Line], is_dropped: fn(Line) -> Bool) -> [Line] {
+  at = lines.find_where(line => line.role is :end or not is_dropped(line)) else return []
+  if lines[at].role is :end { lines[at + 1..] } else { lines[at..] }
+}
+
+fn pipe_lines(start: Str, lines: [Line]) -> Text {
+  in_brief(pipe(start + lines.map(line => "{line.sent}\n").join("")).join("\n"))
+}
+
+test "whatever lines she sends, only what follows a refused upload or a typo is dropped" (
+  lines: Lines,
+) {
+  with_server(() => {
+    expect pipe_lines("upload\ncall f a:1\nend\n", lines)
+      == (["ok 1 steps"] + replies_to(lines)).join(" / ")
+  })
+}
+
+test "a misspelled upload gets one error during a travel too, and even if it's unfinished" {
+  start = slow_session + each("", "continue\n") + "uplaod\n"
+  events = Line.all.filter(line => line.role is :event).map(line => "{line.sent}\n").join("")
+  (ending, errors) = each(
+    ("end\ngoto\n", "unknown / syntax"),
+    ("end", "unknown"),
+    ("line", "unknown"),
+    ("call {"f".repeat(9000)}", "unknown"),
+    ("lin", "unknown / syntax"),
+    ("goto", "unknown / syntax"),
+  )
+  with_server(() => { expect errors_of(start + events + ending) == errors })
+}
+
 test "a web page's request gets no reply, though it looks like input that has ended" {
   with_server(() => {
     reply = write_bytes("a", "POST / HTTP/1.1\r\nwhere\r\n\r\nwhere", 1s)
