@@ -16,21 +16,21 @@
 10. Which call holds which exception at a step is as in the run, however I got there, even in recursion.
 11. `step` misses no step of my own code, in either direction, even where a skipped library calls it.
 12. With no file skipped, `step` goes one step, and `next` and `finish` go no further out than the caller. They're no slower for there being a list.
-13. After an upload that's refused at once, no line that begins with a request's name goes unanswered.
+13. After an upload that's refused at once, or misspelled, no line that begins with a request's name goes unanswered.
 
 ## Other rules
 - A connection may be silent for 8 hours anywhere once it has a trace, and within any upload that wasn't refused at once, even after a bad line. Otherwise it has a minute. Each pause counts by itself, and a client that has the 8 hours keeps its place on a full server.
 - A line that isn't a request closes the connection if it has no trace yet, since the client may be speaking another protocol. With a trace, it's only refused. So is a line that begins with a request's name, or that's too long.
 - Before any upload, a session has an empty trace, and can already set breakpoints and watches, and skip files. For the two rules above, it has a trace from its first accepted upload that isn't empty, whatever it uploads later.
 - A bad upload is read to its `end`, and gets one error that names its first bad line. A blank line is bad, so that steps and lines have the same numbers.
-- An `upload` that's mistyped, or sent while traveling, is refused at once. The lines after it are dropped without a reply, up to its `end` or the next line that begins with a request's name.
+- An `upload` that has more words after it, or is sent while traveling, is refused at once. The lines after it are dropped without a reply, up to its `end` or the next line that begins with a request's name.
 - A line begins with its first word, however long the line or its indent is. One that's too long is never taken for an `upload` or an `end`.
 - A travel goes a few thousand steps, or fewer with breakpoints, between the requests that it reads. So a request that's sent right behind a short move is carried out after the stop. An `interrupt` that comes too late gets `error not_traveling`.
 - Part of a line never holds up a travel, however long it is. But a travel reads only 4 KB at a time, so an `interrupt` behind megabytes of input can wait for seconds.
 - A client that leaves its replies unread for a minute, once they fill the socket, loses its session.
 - The server sees the input end only once it has read all that came before, and a travel's 10 seconds count from then. A connection that's known to be broken ends at once.
 - A line without its line feed is unfinished, even if it's `end` or only spaces. During a travel, its error is sent as soon as the end of the input is seen, and so before the stop.
-- After an upload that was refused at once, an unfinished line is dropped like the others. If it begins with a request's name, it's a request, and gets its own error.
+- After an upload that was refused at once, or an `error unknown`, an unfinished line is dropped just if it would be with its line feed. Otherwise it gets its own error.
 - A shutdown ends a travel at once, with `bye shutdown` and no stop.
 - There's a session for each 64 MB of memory, which keeps room for everyone's largest breakpoints, watches and list of skipped files.
 - An upload that's refused for lack of memory is held up for a second before its `error full`, so that the memory it took doesn't count against the client's next try.

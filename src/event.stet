@@ -21,6 +21,12 @@ pub type Event =
 
 pub fn parse_line(line: [u8]) -> Event { parse(syntax.split_words(line)) }
 
+// Whether a line begins with an event's name, whether or not the rest of it is right.
+pub fn has_name_at_start(line: [u8]) -> Bool {
+  line.words().first()?.utf8()
+    is some("call" | "line" | "set" | "return" | "throw" | "unwind" | "catch" | "rethrow")
+}
+
 fn parse(words: [Str]) -> Event {
   match words {
     ["call", function, location, ..] => {

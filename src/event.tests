@@ -16,6 +16,7 @@ test "an event is shown as it was written" {
     "rethrow 3",
   )
   expect "{parse(syntax.split_words(line))}" == line
+  expect has_name_at_start(line)
 }
 
 test "a malformed event is refused" {

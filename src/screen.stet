@@ -1,8 +1,14 @@
-// Decides which lines are answered. The trace behind an upload that was refused at once is dropped,
-// since a reply to each line would block a client who sends them all before she reads.
+// Decides which lines are answered. The trace behind an upload that was refused at once or
+// misspelled is dropped, since a reply to each line would block a client who sends them all before
+// she reads.
+import ./event
 import ./request
 
-pub type Screen { is_in_upload: Bool = false }
+// What's dropped, up to and including an `end`. After a typo it's only events, since she may not
+// have meant to upload anything.
+type Dropping = nothing | events | all_but_requests
+
+pub type Screen { dropping: Dropping = :nothing }
 
 pub fn Screen.new() -> Screen { Screen {} }
 
@@ -12,14 +18,26 @@ pub fn Screen.admits(edit self, line: [u8], is_overlong: Bool) -> Bool {
   claim if request.name_at_start(line) is not none { result }
 
   if request.name_at_start(line) is some(name) {
-    @is_in_upload = name == "upload" and not is_overlong
+    @dropping = if name == "upload" and not is_overlong { :all_but_requests } else { :nothing }
     return true
   }
 
-  if not @is_in_upload { return true }
-  @is_in_upload = is_overlong or line.trim() != "end"
-  false
+  is_end = not is_overlong and line.trim() == "end"
+  is_dropped = match @dropping {
+    :nothing => false
+    :events => is_end or event.has_name_at_start(line)
+    :all_but_requests => true
+  }
+
+  if is_dropped {
+    if is_end { @dropping = :nothing }
+    return false
+  }
+
+  // It gets `error unknown`, unless it's too long.
+  @dropping = if is_overlong { :nothing } else { :events }
+  true
 }
 
 // The last line began an upload that wasn't refused at once, so none of its trace is left to drop.
-pub fn Screen.note_upload_read(edit self) { @is_in_upload = false }
+pub fn Screen.note_upload_read(edit self) { @dropping = :nothing }
