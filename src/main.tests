@@ -423,6 +423,28 @@ test "typos still get their replies" {
   })
 }
 
+test "a slip before her first trace is only refused" {
+  with_server(() => {
+    expect run_script("a", "skip a / break call f /  / wach x / {short_upload} / skips")
+      == "ok / ok breakpoint 1 / unknown / unknown / ok 1 steps / skip a / ok 1 files"
+    expect run_script("b", "upload / line 1 / end / help / where")
+      == "bad_trace / unknown / {at_start}"
+  })
+}
+
+test "before any request, a blank line is only refused, and any other closes the connection" {
+  (script, replies, is_closed) = each(
+    ("\nwhere\n", "unknown / {at_start}", false),
+    ("hello\nwhere\n", "unknown", true),
+    ("\nhello\nwhere\n", "unknown / unknown", true),
+  )
+  with_server(() => {
+    reply = write_bytes("a", script, 1s)
+    expect in_brief(reply.bytes().utf8_lossy()) == replies
+    expect reply.is_closed() == is_closed
+  })
+}
+
 // Sends a script on a new connection, closes the sending side, and returns the rows that arrive.
 // The server then has to close the connection, without a reset.
 fn pipe(script: Str) -> List<Text> {
