@@ -667,6 +667,25 @@ test "whatever lines she sends, only what follows a refused upload or a typo is 
   })
 }
 
+// The same, for a client who hasn't named a request yet.
+fn replies_to_stranger(lines: [Line]) -> List<Str> {
+  line = lines.first() else return []
+  if line.role is :request { return replies_to(lines) }
+  if line.reply == "unknown" and not line.sent.is_blank() { return [line.reply] }
+  [line.reply] + replies_to_stranger(lines[1..])
+}
+
+test "a line closes the connection only if it's unknown, isn't blank, and comes before any request" (
+  lines: Lines,
+) {
+  with_server(() => {
+    for first in Line.all {
+      script = [first] + lines
+      expect pipe_lines("", script) == replies_to_stranger(script).join(" / ")
+    }
+  })
+}
+
 test "a misspelled upload gets one error during a travel too, and even if it's unfinished" {
   start = slow_session + each("", "continue\n") + "uplaod\n"
   events = Line.all.filter(line => line.role is :event).map(line => "{line.sent}\n").join("")
