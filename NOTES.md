@@ -1,6 +1,7 @@
 # Notes
 
 ## Open questions
+- Is an event that follows a blank line dropped, if I have yet to name a request? One rule drops the events after any `error unknown`, and another closes the connection at any line but a blank one. For now, it gets `error unknown` and the connection closes, as it always has, since I have nothing to lose by then.
 - What should a move do when I'm already in a skipped call, after a breakpoint, `goto` or `failure`? The ticket only speaks of being brought into one. For now, `next` still stops at that call's own steps, since it brings me into no other call, and leaving would break rule 2. `step` never arrives in a skipped call, even that one, so it's the way back to my own code.
 
 ## What must always hold
@@ -17,11 +18,12 @@
 11. `step` misses no step of my own code, in either direction, even where a skipped library calls it.
 12. With no file skipped, `step` goes one step, and `next` and `finish` go no further out than the caller. They're no slower for there being a list.
 13. After an upload that's refused at once, or misspelled, no line that begins with a request's name goes unanswered.
+14. Once I've named a request, nothing that's refused ends my session.
 
 ## Other rules
 - A connection may be silent for 8 hours anywhere once it has a trace, and within any upload that wasn't refused at once, even after a bad line. Otherwise it has a minute. Each pause counts by itself, and a client that has the 8 hours keeps its place on a full server.
-- A line that isn't a request closes the connection if it has no trace yet, since the client may be speaking another protocol. With a trace, it's only refused. So is a line that begins with a request's name, or that's too long.
-- Before any upload, a session has an empty trace, and can already set breakpoints and watches, and skip files. For the two rules above, it has a trace from its first accepted upload that isn't empty, whatever it uploads later.
+- A line that's too long never closes the connection, and counts as naming a request if it begins with one's name. A line of only white space is blank.
+- Before any upload, a session has an empty trace, and can already set breakpoints and watches, and skip files. For the limits on silence, it has a trace from its first accepted upload that isn't empty, whatever it uploads later.
 - A bad upload is read to its `end`, and gets one error that names its first bad line. A blank line is bad, so that steps and lines have the same numbers.
 - An `upload` that has more words after it, or is sent while traveling, is refused at once. The lines after it are dropped without a reply, up to its `end` or the next line that begins with a request's name.
 - A line begins with its first word, however long the line or its indent is. One that's too long is never taken for an `upload` or an `end`.

@@ -194,6 +194,8 @@ Each request gets one reply, whose last line begins with `ok` or `error`. Parts 
 
 **Typos.** A line that gets `error unknown` may be a misspelled `upload`. So the lines that follow are dropped without a reply while each begins with an event's name, up to and including an `end`. Any other line ends that, and is treated as usual, so two typos in a row get two errors. The rule has a limit: each blank line or other non-event in such a trace still gets an error. With many thousands of those, read as you send, since replies that fill the socket and stay unread for a minute end your session.
 
+Once any of your lines has begun with a request's name, a line that isn't a request is only refused. Before that, it also closes the connection, unless it's blank or too long, since you may be speaking another protocol. That includes a misspelled `upload`.
+
 **Silence.** Once you've had a trace, you may be silent for 8 hours anywhere: between requests, in a line or in an upload. So may anyone within an upload, unless its `upload` line was refused. Otherwise you have a minute, and a bad or empty upload doesn't count as a trace. A longer silence gets `bye idle`.
 
 **Limits.** A line has up to 4,096 bytes. A trace has up to a million steps, a million arguments and 64 MiB. A session has up to 256 breakpoints of 64 comparisons each, 256 watches and 256 skipped files. The largest traces load in a second or two, and take 130 to 500 MB each. Uploads are refused while the server is using over half of its memory, which you can set as in `STET_MEMORY=4G`. There's room for a session for each 64 MB of it, and a further client gets `bye full`.

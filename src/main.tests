@@ -222,16 +222,16 @@ test "pauses don't add up, and don't cost her a place on a server that's full" {
   })
 }
 
-test "whatever she uploads after her first trace, a client is never a stranger again" {
+test "whatever she uploads, a typo never ends her session, and nor does a pause after a trace" {
   bodies = ["call main a.c:1\n", "", "jump\n"]
   uploads = [each(bodies), each(bodies), each(bodies)]
-  is_known = uploads.has(bodies[0])
+  has_had_trace = uploads.has(bodies[0])
   is_mistaken = each(false, true)
   with_server(() => {
     expect send("a", "watch x\n") == "ok\n"
     for body in uploads { _ = send("a", "upload\n{body}end\n") }
     if is_mistaken { _ = send("a", "wher\n") } else { wait(2m) }
-    expect (send("a", "unwatch x\n") == "ok\n") == is_known
+    expect (send("a", "unwatch x\n") == "ok\n") == (is_mistaken or has_had_trace)
   })
 }
 

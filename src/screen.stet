@@ -1,6 +1,6 @@
-// Decides which lines are answered. The trace behind an upload that was refused at once or
-// misspelled is dropped, since a reply to each line would block a client who sends them all before
-// she reads.
+// Decides which lines are answered, and which clients are turned away. The trace behind an upload
+// that was refused at once or misspelled is dropped, since a reply to each line would block a
+// client who sends them all before she reads.
 import ./event
 import ./request
 
@@ -8,17 +8,32 @@ import ./request
 // have meant to upload anything.
 type Dropping = nothing | events | all_but_requests
 
-pub type Screen { dropping: Dropping = :nothing }
+// A programmer has named a request. A foreigner sent something else first, and so may be speaking
+// some other protocol.
+pub type Client = newcomer | programmer | foreigner
+
+pub type Screen { pub readonly client: Client = :newcomer, dropping: Dropping = :nothing }
 
 pub fn Screen.new() -> Screen { Screen {} }
 
 // Whether the next line is answered. Of one that's too long, only the start is needed.
 pub fn Screen.admits(edit self, line: [u8], is_overlong: Bool) -> Bool {
   // **A request** is always answered, since she may never send the `end` of an upload.
-  claim if request.name_at_start(line) is not none { result }
+  spec is_request = request.name_at_start(line) is not none
+  claim if is_request { result }
+
+  // **Turning away.** That never happens once she has named a request, or for a blank line.
+  claim if is_request or old @client is :programmer { @client is :programmer }
+  claim if line.trim().is_empty() and old @client is not :foreigner { @client is not :foreigner }
 
   if request.name_at_start(line) is some(name) {
+    @client = :programmer
     @dropping = if name == "upload" and not is_overlong { :all_but_requests } else { :nothing }
+    return true
+  }
+
+  if @client is not :programmer {
+    if not is_overlong and not line.trim().is_empty() { @client = :foreigner }
     return true
   }
 

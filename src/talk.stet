@@ -76,9 +76,7 @@ fn answer_requests(
   loop {
     action = next_action(edit connection, edit debugger, edit input) catch Refusal(refusal) {
       connection.send(refusal.line())
-
-      // A client that hasn't uploaded anything may be speaking some other protocol.
-      if refusal.code is :unknown and not has_had_trace { return }
+      if input.screen.client is :foreigner { return }
       continue
     }
 
