@@ -222,4 +222,4 @@ These hold for every trace and every request, once their lines have been parsed.
 Some claims assume that the functions which read a value or word a reply don't crash or hang. Indexes and arithmetic are checked at run time, where a failure would end only that session.
 
 ## What's only tested
-Besides what's named above: parsing, the wording and paging of replies, and the network, which includes pauses and timeouts, the errors for unfinished input, memory, shutdown, and keeping sessions apart. Generated sessions, and short runs of calls and exceptions in every order, are compared with a plain model (src/session.tests), and piped or paused sessions with ones that are neither (src/main.tests). test/run.stet runs the built server on the largest traces, fills it with clients, and interrupts, ends the input and shuts down in the middle of a travel.
+Besides what's named above: parsing, the wording and paging of replies, and the network, which includes pauses and timeouts, the errors for unfinished input, memory, shutdown, and keeping sessions apart. Generated sessions, and short runs of calls and exceptions in every order, are compared with a plain model (src/session.tests), and piped or paused sessions with ones that are neither (src/main.tests). test/run.stet runs the built server on the largest traces, and interrupts, ends the input and shuts down in the middle of a travel. test/memory.stet fills it with traces and clients.

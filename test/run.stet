@@ -1,78 +1,8 @@
-// Tries the built server for what a simulation can't show: real sockets, the largest traces, what
-// arrives in the middle of a travel, and running short of memory.
-import exec
+// Tries the built server for what a simulation can't show: real sockets, the largest traces, and
+// what arrives in the middle of a travel.
 import net
 import settings
-import server/listener { Connection }
-
-const max_steps = 1_000_000
-
-// Runs `scenario` against a server with that much memory. The server then has to stop cleanly.
-fn with_server(port: net.Port, memory: Str, scenario: fn()) {
-  program = Env.get("PROGRAM") else panic("PROGRAM isn't set")
-  command = exec.any_program(program, ["--listen", "127.0.0.1:{port}"])
-  env: List<exec.Variable> = [exec.Variable { name: "STET_MEMORY", value: memory }]
-  :started(server) = exec.start(command, exec.Start { output: :pipe, error: :inherit, env })
-    else panic("the server didn't start")
-  if Exec.stream(server, :output)?.next() is none { panic("the server didn't start") }
-
-  scenario()
-  if exec.stop(server, :term, 10s) is not :exited(0) { panic("the server didn't stop cleanly") }
-}
-
-unique type Client { socket: net.Conn, connection: Connection }
-
-fn Client.new(port: net.Port) -> Client {
-  socket = net.connect("127.0.0.1", port) catch e { panic("couldn't connect: {e}") }
-  connection = listener.wrap_outgoing(socket.id(), 60s)
-  Client { socket, connection }
-}
-
-fn Client.row(edit self) -> Text {
-  @connection.read_line(8192).utf8_lossy() catch e { panic("no reply: {e}") }
-}
-
-// Reads a reply or a notice, and returns its last line.
-fn Client.last_line(edit self) -> Text {
-  loop {
-    line = @row()
-    if line.cut(' ').0 is "ok" | "error" | "stopped" | "bye" { return line }
-  }
-}
-
-fn Client.receive(edit self, expected: Str) {
-  line = @last_line()
-  if not line.starts_with(expected) { panic("expected `{expected}`, but got `{line}`") }
-}
-
-// The server has to close the connection, without a reset and with nothing more to say.
-fn Client.expect_end(edit self) {
-  line = @connection.read_line(8192) catch reason {
-    if reason is :closed { return }
-    panic("the connection wasn't closed: {reason}")
-  }
-
-  panic("expected the end, but got `{line.utf8_lossy()}`")
-}
-
-fn Client.send(edit self, text: Str) {
-  @connection.send(text) catch e { panic("couldn't send: {e}") }
-}
-
-fn Client.ask(edit self, request: Str, expected: Str) {
-  @send("{request}\n")
-  @receive(expected)
-}
-
-fn Client.travel(edit self, move: Str, expected: Str) {
-  @ask(move, "ok traveling")
-  @receive(expected)
-}
-
-// A run that overflowed its stack. It has as many steps and arguments as a trace can.
-fn runaway_recursion() -> Text {
-  List.filled_by(max_steps, n => "call f a.c:1 n={n}\n").join("")
-}
+import ./harness { Client, long_file, max_steps, most_exceptions, runaway_recursion, with_server }
 
 fn browse_deepest_stack(edit client: Client) {
   trace = runaway_recursion()
@@ -134,11 +64,6 @@ fn browse_most_variables(edit client: Client) {
   client.ask("changed variable0", "ok step 2 from unset")
 }
 
-// Each throw replaces the last, in as many steps as a trace can have, and nearly as many bytes.
-fn most_exceptions() -> Text {
-  "call main a.c:1\n" + "throw Error \"{"x".repeat(52)}\"\n".repeat(max_steps - 1)
-}
-
 fn browse_most_exceptions(edit client: Client) {
   client.ask("upload\n{most_exceptions()}end", "ok 1000000 steps")
   client.ask("break uncaught *", "ok breakpoint")
@@ -162,9 +87,6 @@ fn browse_most_holders(edit client: Client) {
   client.ask("exceptions", "ok 100 of {calls} exceptions")
 }
 
-// Its name is nearly as long as a line can be.
-fn long_file(n: Int) -> Text { "{"f".repeat(4080)}{n.zero_pad(3)}" }
-
 // With a full list, each move crosses the longest trace, and then the deepest stack.
 fn cross_largest_library(edit client: Client) {
   for n in 0..256 { client.ask("skip {long_file(n)}", "ok") }
@@ -184,69 +106,6 @@ fn cross_largest_library(edit client: Client) {
     client.travel("step", "stopped end")
     client.travel(move, "stopped arrived")
     client.ask("stack", "ok 0 of 0 frames")
-  }
-}
-
-fn survive_short_memory(edit client: Client) {
-  client.ask("upload\ncall main a.c:1 n=5\nend", "ok 1 steps")
-  client.ask("goto 1", "ok")
-  client.ask("upload\n{runaway_recursion()}end", "error full ")
-  client.ask("upload\n{most_exceptions()}end", "error full ")
-  client.ask("print n", "ok 5")
-  client.ask("upload\ncall main a.c:1\nreturn\nend", "ok 2 steps")
-}
-
-fn recursion_with_texts(steps: Int) -> Text {
-  List.filled_by(steps / 2, n => "call f a.c:1 n={2 * n}\nset x \"{"x".repeat(30)}\"\n").join("")
-}
-
-// The shorter trace fits in 340 MB, so long as the refused one isn't still counted against it.
-fn retry_with_shorter_trace(edit client: Client) {
-  too_long = recursion_with_texts(500_000)
-  shorter = recursion_with_texts(420_000)
-  client.send("upload\n{too_long}end\nupload\n{shorter}end\n")
-  client.receive("error full ")
-  client.receive("ok 420000 steps")
-}
-
-// Of a megabyte each. That's more than the sockets hold, so the server is left with one.
-const unread_replies = 16
-
-// Connects, and makes the server hold all that it can without a trace: the largest breakpoints,
-// watches and skips, and a reply that isn't read. Returns none if the server is full.
-fn hoarder(port: net.Port) -> Client? {
-  var client = Client.new(port)
-  client.send("breakpoints\n")
-  if client.last_line() == "bye full" { return none }
-
-  condition = List.filled(64, "{"a".repeat(27)} == {"b".repeat(27)}").join(" or ")
-  for n in 0..256 {
-    client.ask("break call f if {condition}", "ok breakpoint")
-    client.ask("watch {"v".repeat(4000)}{n}", "ok")
-    client.ask("skip {long_file(n)}", "ok")
-  }
-
-  client.send("breakpoints\n".repeat(unread_replies))
-  client
-}
-
-// Her trace takes nearly all the memory that traces may have, and then the others take all they
-// can.
-fn survive_crowd(port: net.Port, sessions: Int) {
-  var client = Client.new(port), crowd = List<Client>()
-  trace = runaway_recursion()
-  client.send("upload\n{trace}end\n")
-  steps = client.last_line().trim_prefix("error full line ").cut(':').0.to_int()
-    else panic("the upload wasn't refused")
-  kept = steps * 9 / 10
-  client.ask("upload\n{trace.lines()[..kept].join("\n")}\nend", "ok {kept} steps")
-  client.ask("goto {kept}", "ok")
-
-  while hoarder(port) is some(next) { crowd.push(next) }
-  if crowd.size + 1 < sessions { panic("only {crowd.size} others were let in") }
-  client.ask("stack", "ok 100 of {kept} frames")
-  for edit other in crowd {
-    for _ in 0..unread_replies { other.receive("ok 256 breakpoints") }
   }
 }
 
@@ -341,23 +200,9 @@ fn main() {
   })
 
   with_server(port, "300M", () => {
-    var client = Client.new(port)
-    survive_short_memory(edit client)
-  })
-
-  with_server(port, "340M", () => {
-    var client = Client.new(port)
-    retry_with_shorter_trace(edit client)
-  })
-
-  with_server(port, "300M", () => {
     pipe_slow_travel(port)
     flood_while_traveling(port)
   })
-
-  for (memory, sessions) in [("200M", 3), ("400M", 6)] {
-    with_server(port, memory, () => survive_crowd(port, sessions))
-  }
 
   shut_down_while_traveling(port)
 }

@@ -1,0 +1,84 @@
+// Tries the built server when it's short of memory, which a simulation can't show.
+import net
+import settings
+import ./harness { Client, long_file, most_exceptions, runaway_recursion, with_server }
+
+fn survive_short_memory(edit client: Client) {
+  client.ask("upload\ncall main a.c:1 n=5\nend", "ok 1 steps")
+  client.ask("goto 1", "ok")
+  client.ask("upload\n{runaway_recursion()}end", "error full ")
+  client.ask("upload\n{most_exceptions()}end", "error full ")
+  client.ask("print n", "ok 5")
+  client.ask("upload\ncall main a.c:1\nreturn\nend", "ok 2 steps")
+}
+
+fn recursion_with_texts(steps: Int) -> Text {
+  List.filled_by(steps / 2, n => "call f a.c:1 n={2 * n}\nset x \"{"x".repeat(30)}\"\n").join("")
+}
+
+// The shorter trace fits in 340 MB, so long as the refused one isn't still counted against it.
+fn retry_with_shorter_trace(edit client: Client) {
+  too_long = recursion_with_texts(500_000)
+  shorter = recursion_with_texts(420_000)
+  client.send("upload\n{too_long}end\nupload\n{shorter}end\n")
+  client.receive("error full ")
+  client.receive("ok 420000 steps")
+}
+
+// Of a megabyte each. That's more than the sockets hold, so the server is left with one.
+const unread_replies = 16
+
+// Connects, and makes the server hold all that it can without a trace: the largest breakpoints,
+// watches and skips, and a reply that isn't read. Returns none if the server is full.
+fn hoarder(port: net.Port) -> Client? {
+  var client = Client.new(port)
+  client.send("breakpoints\n")
+  if client.last_line() == "bye full" { return none }
+
+  condition = List.filled(64, "{"a".repeat(27)} == {"b".repeat(27)}").join(" or ")
+  for n in 0..256 {
+    client.ask("break call f if {condition}", "ok breakpoint")
+    client.ask("watch {"v".repeat(4000)}{n}", "ok")
+    client.ask("skip {long_file(n)}", "ok")
+  }
+
+  client.send("breakpoints\n".repeat(unread_replies))
+  client
+}
+
+// Her trace takes nearly all the memory that traces may have, and then the others take all they
+// can.
+fn survive_crowd(port: net.Port, sessions: Int) {
+  var client = Client.new(port), crowd = List<Client>()
+  trace = runaway_recursion()
+  client.send("upload\n{trace}end\n")
+  steps = client.last_line().trim_prefix("error full line ").cut(':').0.to_int()
+    else panic("the upload wasn't refused")
+  kept = steps * 9 / 10
+  client.ask("upload\n{trace.lines()[..kept].join("\n")}\nend", "ok {kept} steps")
+  client.ask("goto {kept}", "ok")
+
+  while hoarder(port) is some(next) { crowd.push(next) }
+  if crowd.size + 1 < sessions { panic("only {crowd.size} others were let in") }
+  client.ask("stack", "ok 100 of {kept} frames")
+  for edit other in crowd {
+    for _ in 0..unread_replies { other.receive("ok 256 breakpoints") }
+  }
+}
+
+fn main() {
+  port = settings.port("PORT") else panic("PORT isn't set")
+  with_server(port, "300M", () => {
+    var client = Client.new(port)
+    survive_short_memory(edit client)
+  })
+
+  with_server(port, "340M", () => {
+    var client = Client.new(port)
+    retry_with_shorter_trace(edit client)
+  })
+
+  for (memory, sessions) in [("200M", 3), ("400M", 6)] {
+    with_server(port, memory, () => survive_crowd(port, sessions))
+  }
+}
