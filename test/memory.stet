@@ -28,20 +28,24 @@ fn retry_with_shorter_trace(edit client: Client) {
 // Of a megabyte each. That's more than the sockets hold, so the server is left with one.
 const unread_replies = 16
 
-// Connects, and makes the server hold all that it can without a trace: the largest breakpoints,
-// watches and skips, and a reply that isn't read. Returns none if the server is full.
-fn hoarder(port: net.Port) -> Client? {
-  var client = Client.new(port)
-  client.send("breakpoints\n")
-  if client.last_line() == "bye full" { return none }
-
+// Sets the largest breakpoints, watches and skips.
+fn fill_lists(edit client: Client) {
   condition = List.filled(64, "{"a".repeat(27)} == {"b".repeat(27)}").join(" or ")
   for n in 0..256 {
     client.ask("break call f if {condition}", "ok breakpoint")
     client.ask("watch {"v".repeat(4000)}{n}", "ok")
     client.ask("skip {long_file(n)}", "ok")
   }
+}
 
+// Connects, and makes the server hold all that it can without a trace: full lists, and a reply that
+// isn't read. Returns none if the server is full.
+fn hoarder(port: net.Port) -> Client? {
+  var client = Client.new(port)
+  client.send("breakpoints\n")
+  if client.last_line() == "bye full" { return none }
+
+  fill_lists(edit client)
   client.send("breakpoints\n".repeat(unread_replies))
   client
 }
@@ -66,6 +70,33 @@ fn survive_crowd(port: net.Port, sessions: Int) {
   }
 }
 
+fn padded_name(n: Int, size: Int) -> Text { "v{n}".pad_end(size, 'x') }
+
+// Her trace only just fits, and then she and some others fill their lists.
+fn list_variables(port: net.Port, count: Int, name_size: Int, others: Int, is_local: Bool) {
+  (start, scope, listing) = if is_local {
+    ("call main a:1\n", "", "locals 0")
+  } else {
+    ("", "::", "globals")
+  }
+
+  sets = List.filled_by(count, n => "set {scope}{padded_name(n, name_size)} 1\n").join("")
+  steps = count + start.lines().size
+  var client = Client.new(port), crowd = List.filled_by(others, _ => Client.new(port))
+  client.ask("upload\n{start}{sets}end", "ok {steps} steps")
+  client.ask("goto {steps}", "ok")
+  fill_lists(edit client)
+  for edit other in crowd { fill_lists(edit other) }
+
+  client.ask(listing, "ok 100 of {count} variables")
+  client.send("{listing} {count - 50}\n")
+  for n in count - 50..count {
+    if client.row() != "var {padded_name(n, name_size)} 1" { panic("row {n} is wrong") }
+  }
+
+  client.receive("ok 50 of {count} variables")
+}
+
 fn main() {
   port = settings.port("PORT") else panic("PORT isn't set")
   with_server(port, "300M", () => {
@@ -80,5 +111,11 @@ fn main() {
 
   for (memory, sessions) in [("200M", 3), ("400M", 6)] {
     with_server(port, memory, () => survive_crowd(port, sessions))
+  }
+
+  // What `stet build` makes has room for 5,750 and 450,000, but a script's build has a little less.
+  for is_local in [false, true] {
+    with_server(port, "100M", () => list_variables(port, 5720, 4000, others: 0, is_local))
+    with_server(port, "512M", () => list_variables(port, 435_000, 130, others: 7, is_local))
   }
 }
