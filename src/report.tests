@@ -1,5 +1,7 @@
+import tasks
 import ./debugger { max_watches }
 import ./helpers { ask, failed_run, fatal_row, loaded, notice_after, stop_after }
+import ./request
 import ./session
 
 const nested = """
@@ -192,4 +194,24 @@ test "the exception's row comes before the watches, and `changed` never shows it
   _ = ask(edit debugger, "goto 4")
   expect ask(edit debugger, "changed x")
     == "at 3 depth 1 in f a:1 | event set x 1 | ok step 3 from unset to 1"
+}
+
+test "no query takes more memory for there being many frames, variables or exceptions" {
+  count = 100_000
+  trace = each(
+    "call f a:1 n=1\n".repeat(count),
+    "call f a:1\n" + List.filled_by(count, n => "set v{n} 1\n").join(""),
+    "call f a:1\n" + List.filled_by(count, n => "set ::v{n} 1\n").join(""),
+    "call f a:1\n" + "throw A\n".repeat(count),
+  )
+  var debugger = loaded(trace)
+  debugger.go_to(count)
+  for name in ["stack", "locals", "locals 0", "globals", "exceptions", "print n", "changed n"] {
+    for number in [0, 1, count - 1] {
+      :query(query) = request.parse("{name} {number}") else panic("expected a query")
+      expect tasks.isolated(limits: tasks.Limits { memory: 64 << 10 }, () => {
+        answer(debugger, query) catch refusal { refusal.line() }
+      }).size < 4000
+    }
+  }
 }

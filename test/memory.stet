@@ -28,14 +28,18 @@ fn retry_with_shorter_trace(edit client: Client) {
 // Of a megabyte each. That's more than the sockets hold, so the server is left with one.
 const unread_replies = 16
 
-// Sets the largest breakpoints, watches and skips.
-fn fill_lists(edit client: Client) {
+// The requests that set the largest breakpoints, watches and skips.
+fn largest_lists() -> List<Text> {
   condition = List.filled(64, "{"a".repeat(27)} == {"b".repeat(27)}").join(" or ")
-  for n in 0..256 {
-    client.ask("break call f if {condition}", "ok breakpoint")
-    client.ask("watch {"v".repeat(4000)}{n}", "ok")
-    client.ask("skip {long_file(n)}", "ok")
-  }
+  List.filled_by(256, n => n).flat_map(n => [
+    "break call f if {condition}",
+    "watch {"v".repeat(4000)}{n}",
+    "skip {long_file(n)}",
+  ])
+}
+
+fn fill_lists(edit client: Client) {
+  for request in largest_lists() { client.ask(request, "ok") }
 }
 
 // Connects, and makes the server hold all that it can without a trace: full lists, and a reply that
@@ -97,6 +101,56 @@ fn list_variables(port: net.Port, count: Int, name_size: Int, others: Int, is_lo
   client.receive("ok 50 of {count} variables")
 }
 
+// Returns whether the next request was carried out. Otherwise it has to have been for lack of
+// memory.
+fn is_answered(edit client: Client) -> Bool {
+  line = client.last_line()
+  if line == "ok traveling" { client.receive("stopped ") }
+  if line.starts_with("error full ") { return false }
+  if not line.starts_with("ok") { panic("expected `ok` or `error full`, but got `{line}`") }
+  true
+}
+
+const with_long_replies: List<Text> = [
+  "goto 1",
+  "where",
+  "step",
+  "next back",
+  "stack",
+  "locals",
+  "globals",
+  "exceptions",
+  "print x",
+  "changed x",
+  "breakpoints",
+  "skips",
+]
+
+// There may be no room for both the trace and everyone's lists, but nobody loses a session.
+fn survive_any_request(port: net.Port, steps: Int, others: Int) {
+  var clients = List.filled_by(1 + others, _ => Client.new(port))
+  for edit other in clients[1..] { other.ask("upload\ncall f a:1\nline 2\nend", "ok") }
+
+  sets = List.filled_by(steps - 1, n => "set v{n} 1\n").join("")
+  clients[0].ask("upload\ncall f a:1\n{sets}end", "ok {steps} steps")
+  requests = largest_lists() + with_long_replies
+  var breakpoints = List<Int>()
+  for edit client in clients {
+    client.send(requests.join("\n") + "\n")
+    breakpoints.push(
+      requests.count(sent => is_answered(edit client) and sent.starts_with("break "))
+    )
+  }
+
+  // Making room is never refused, and a breakpoint that was refused wasn't set.
+  for at, count in breakpoints {
+    for id in 1..=count { clients[at].ask("delete {id}", "ok") }
+    clients[at].ask("delete {count + 1}", "error missing")
+  }
+
+  for edit client in clients { client.ask("quit", "ok bye") }
+}
+
 fn main() {
   port = settings.port("PORT") else panic("PORT isn't set")
   with_server(port, "300M", () => {
@@ -117,5 +171,10 @@ fn main() {
   for is_local in [false, true] {
     with_server(port, "100M", () => list_variables(port, 5720, 4000, others: 0, is_local))
     with_server(port, "512M", () => list_variables(port, 435_000, 130, others: 7, is_local))
+  }
+
+  // The last trace's indexes grow just as it ends, which takes it past half of the memory.
+  for (memory, steps, others) in [("16M", 16_000, 0), ("32M", 45_000, 0), ("144M", 262_145, 1)] {
+    with_server(port, memory, () => survive_any_request(port, steps, others))
   }
 }
