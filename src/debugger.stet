@@ -107,7 +107,8 @@ pub fn Debugger.frame(self, level: Int) -> Int {
 
   proof stack_matches_replay(@trace, @step)
   if level == 0 { return @trace.places[@step].frame }
-  caller = @trace.stack(@step).get(level) else refuse(:missing, "there's no frame {level}")
+  caller = @trace.stack(@step, skip: level, count: 1).first()
+    else refuse(:missing, "there's no frame {level}")
   @trace.places[caller].frame
 }
 

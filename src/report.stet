@@ -30,8 +30,13 @@ pub fn answer(debugger: Debugger, query: Query) -> Text {
   match query {
     :position => "{stop_rows(debugger)}ok\n"
     :stack(skip) => {
-      callers = trace.stack(step)
-      page(callers.size, skip, "frames", level => frame_row(trace, level, callers[level]))
+      callers = trace.stack(step, skip, page_size)
+      page(
+        trace.places[step].depth,
+        skip,
+        "frames",
+        level => frame_row(trace, level, callers[level - skip]),
+      )
     }
     :locals(level, skip) => {
       frame = debugger.frame(level)
@@ -174,9 +179,9 @@ fn shown(found: read Value?) -> Text {
 }
 
 fn variables_page(debugger: Debugger, frame: Int, skip: Int) -> Text {
-  variables = debugger.trace.variables(frame, debugger.step)
-  page(variables.size, skip, "variables", index => {
-    variable = variables[index]
+  (variables, total) = debugger.trace.variables(frame, debugger.step, skip, page_size)
+  page(total, skip, "variables", index => {
+    variable = variables[index - skip]
     "var {variable.name} {shown_value(debugger.trace, variable, debugger.step)}"
   })
 }

@@ -175,37 +175,41 @@ pub fn Trace.call_of(self, frame: Int) -> read Call {
   call.value
 }
 
-// Returns the frames that are open at `step`, innermost first. Each is given as the latest step at
-// which it was running, whose place has the frame, its line and its exception.
-pub fn Trace.stack(self, step: Int) -> List<Int> {
-  require 0 <= step <= @last_step()
+// Returns up to `count` of the frames that are open at `step`, innermost first, after the first
+// `skip`. Each is given as the latest step at which it was running, whose place has the frame, its
+// line and its exception.
+pub fn Trace.stack(self, step: Int, skip: Int, count: Int) -> List<Int> {
+  require 0 <= step <= @last_step() and skip >= 0 and count >= 0
 
   // **The stack** has the calls and lines that replaying the trace from its start would give.
   spec replayed = replayed_stack(@events, step)
-  claim result.size == replayed.size == @places[step].depth
-  claim every level, at in result {
+  claim replayed.size == @places[step].depth
+  claim result.size == (replayed.size - skip).clamp(0, count)
+  claim every index, at in result {
     0 < at <= step
-      and @places[at].frame == replayed[level].call
-      and @places[at].line == replayed[level].line
+      and @places[at].frame == replayed[skip + index].call
+      and @places[at].line == replayed[skip + index].line
   }
 
   // **Holding.** Each of those calls holds the exception that a replay would give it.
   spec holdings = replayed_holdings(@events, step)
-  claim result.size == holdings.size
-  claim every level, at in result { @places[at].held == holdings[level] }
+  claim holdings.size == replayed.size
+  claim every index, at in result { @places[at].held == holdings[skip + index] }
 
-  var steps = List<Int>(), at = step
+  var steps = List<Int>(), at = step, level = 0
   proof stack_matches_replay(self, step)
-  while @places[at].frame != outside {
-    invariant 0 <= at <= step and steps.size <= replayed.size
-    invariant replayed[steps.size..] == replayed_stack(@events, at)
-    invariant steps.size <= holdings.size
-      and holdings[steps.size..] == replayed_holdings(@events, at)
+  proof holdings_match_replay(self, step)
+  while @places[at].frame != outside and steps.size < count {
+    invariant 0 <= at <= step and 0 <= level <= replayed.size
+    invariant steps.size == max(level - skip, 0) and steps.size <= count
+    invariant replayed[level..] == replayed_stack(@events, at)
+    invariant level <= holdings.size and holdings[level..] == replayed_holdings(@events, at)
 
     proof stack_matches_replay(self, at)
     proof holdings_match_replay(self, at)
-    steps.push(at)
+    if level >= skip { steps.push(at) }
     at = @places[at].frame - 1
+    level += 1
   }
 
   proof stack_matches_replay(self, at)
@@ -276,8 +280,8 @@ pub fn Trace.resolve(self, name: Name, frame: Int, step: Int) -> Variable {
   Variable { frame: outside, name: name.text }
 }
 
-// Returns the variables that a frame has at `step`, oldest first.
-pub fn Trace.variables(self, frame: Int, step: Int) -> List<Variable> {
+// The variables that a frame has at `step`, oldest first.
+pub spec fn Trace.all_variables(self, frame: Int, step: Int) -> [Variable] {
   require 0 <= step <= @last_step()
 
   claim every variable: Variable {
@@ -289,7 +293,23 @@ pub fn Trace.variables(self, frame: Int, step: Int) -> List<Variable> {
     @writes.is_written_by(variable, step) == (replayed_value(self, variable, step) is not none)
   }
 
-  @writes.variables(frame, step)
+  @writes.all_variables(frame, step)
+}
+
+// Returns up to `count` of those, after the first `skip`, and how many there are in all.
+pub fn Trace.variables(
+  self,
+  frame: Int,
+  step: Int,
+  skip: Int,
+  count: Int,
+) -> (List<Variable>, Int) {
+  require 0 <= step <= @last_step() and skip >= 0 and count >= 0
+
+  spec all = @all_variables(frame, step)
+  claim result.1 == all.size and result.0 == all[min(skip, all.size)..].first_items(count)
+
+  @writes.variables(frame, step, skip, count)
 }
 
 // A variable's first write changes it. Writing the value that it already has doesn't.

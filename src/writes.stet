@@ -57,16 +57,36 @@ pub fn Writes.latest(self, variable: Variable, step: Int) -> Int? {
   if count == 0 { none } else { steps[count - 1] }
 }
 
-// Returns a frame's variables that have been written by `step`, oldest first.
-pub fn Writes.variables(self, frame: Int, step: Int) -> List<Variable> {
+// A frame's variables that have been written by `step`, oldest first.
+pub spec fn Writes.all_variables(self, frame: Int, step: Int) -> [Variable] {
   claim every each: Variable {
     result.has(each) == (each.frame == frame and @is_written_by(each, step))
   }
 
-  var found = List<Variable>()
+  @steps.keys().filter(each => each.frame == frame and @is_written_by(each, step))
+}
+
+// Returns up to `count` of those, after the first `skip`, and how many there are in all. There may
+// be no room for a copy of every name.
+pub fn Writes.variables(
+  self,
+  frame: Int,
+  step: Int,
+  skip: Int,
+  count: Int,
+) -> (List<Variable>, Int) {
+  require skip >= 0 and count >= 0
+
+  spec all = @all_variables(frame, step)
+  claim result.1 == all.size and result.0 == all[min(skip, all.size)..].first_items(count)
+
+  var found = List<Variable>(), total = 0
   for variable, steps in @steps {
-    if variable.frame == frame and steps[0] <= step { found.push(variable) }
+    if variable.frame == frame and steps[0] <= step {
+      if total >= skip and found.size < count { found.push(variable) }
+      total += 1
+    }
   }
 
-  found
+  (found, total)
 }
