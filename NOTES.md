@@ -18,7 +18,7 @@
 11. `step` misses no step of my own code, in either direction, even where a skipped library calls it.
 12. With no file skipped, `step` goes one step, and `next` and `finish` go no further out than the caller. They're no slower for there being a list.
 13. After an upload that's refused at once, or misspelled, no line that begins with a request's name goes unanswered.
-14. Once I've named a request, nothing that's refused ends my session.
+14. Once I've named a request, nothing that's refused ends my session, and no request ends it for lack of memory.
 
 ## Other rules
 - A connection may be silent for 8 hours anywhere once it has a trace, and within any upload that wasn't refused at once, even after a bad line. Otherwise it has a minute. Each pause counts by itself, and a client that has the 8 hours keeps its place on a full server.
@@ -34,7 +34,8 @@
 - A line without its line feed is unfinished, even if it's `end` or only spaces. During a travel, its error is sent as soon as the end of the input is seen, and so before the stop.
 - After an upload that was refused at once, or an `error unknown`, an unfinished line is dropped just if it would be with its line feed. Otherwise it gets its own error.
 - A shutdown ends a travel at once, with `bye shutdown` and no stop.
-- There's a session for each 64 MB of memory, which keeps room for everyone's largest breakpoints, watches and list of skipped files.
+- There's a session for each 64 MB of memory, which keeps room for everyone's largest breakpoints, watches and list of skipped files. That room can fall short with under 64 MB in all, or when a trace's last steps took it well past half of the memory.
+- A request gets `error full` if its largest possible reply might take the server past 64% of its memory, or 74% where there's room for only one session. `break`, `watch` and `skip` need room for a stop with 256 watches. A move is refused before it sets out, so its stop never is.
 - An upload that's refused for lack of memory is held up for a second before its `error full`, so that the memory it took doesn't count against the client's next try.
 - A trace lasts as long as its connection.
 - Files, functions and exceptions' types match only if they're spelled as in the trace, quotes included. Only a bare `*` means any type, so a type that's spelled that way can't be singled out. A breakpoint, a watch or a `skip` that names something the trace never mentions is accepted.

@@ -198,7 +198,7 @@ Once any of your lines has begun with a request's name, a line that isn't a requ
 
 **Silence.** Once you've had a trace, you may be silent for 8 hours anywhere: between requests, in a line or in an upload. So may anyone within an upload, unless its `upload` line was refused. Otherwise you have a minute, and a bad or empty upload doesn't count as a trace. A longer silence gets `bye idle`.
 
-**Limits.** A line has up to 4,096 bytes. A trace has up to a million steps, a million arguments and 64 MiB. A session has up to 256 breakpoints of 64 comparisons each, 256 watches and 256 skipped files. The largest traces load in a second or two, and take 130 to 500 MB each. Uploads are refused while the server is using over half of its memory, which you can set as in `STET_MEMORY=4G`. There's room for a session for each 64 MB of it, and a further client gets `bye full`.
+**Limits.** A line has up to 4,096 bytes. A trace has up to a million steps, a million arguments and 64 MiB. A session has up to 256 breakpoints of 64 comparisons each, 256 watches and 256 skipped files. The largest traces load in a second or two, and take 130 to 500 MB each. Uploads are refused while the server is using over half of its memory, which you can set as in `STET_MEMORY=4G`. There's room for a session for each 64 MB of it, and a further client gets `bye full`. Any request that there's no memory for gets `error full`, except that you can always `interrupt`, `delete`, `unwatch`, `unskip` or `quit`.
 
 ## What's proved
 These hold for every trace and every request, once their lines have been parsed. "A replay" is a plain run through the trace from its start (src/replay.stet and src/unwinding.stet). Reading your lines from the connection, parsing them, and wording and sending the replies are only tested, for all of these rules.

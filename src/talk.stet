@@ -20,6 +20,11 @@ const overlong_size = max_line_size + 2
 
 const overlong = Refusal { code: :limit, message: "a line can have {max_line_size} bytes" }
 
+const short_of_memory = Refusal { code: :full, message: "the server is short of memory" }
+
+// A row is at most a line and a few words, and is held three times over while its reply is built.
+const memory_per_row = 3 * (max_line_size + 64)
+
 // How long a client may be silent if she has had a trace or is uploading one, and if not.
 const programmer_silence = 8h
 const stranger_silence = 60s
@@ -126,7 +131,13 @@ fn next_action(
   }
 
   line = try read_admitted_line(edit connection, edit input)
-  session.respond(edit debugger, request.parse(line))
+  asked = request.parse(line)
+  if session.rows_needed(debugger, asked) is some(rows)
+      and not has_room_for(rows * memory_per_row) {
+    fail short_of_memory
+  }
+
+  session.respond(edit debugger, asked)
 }
 
 // Lets other sessions run between slices, and ends this one if the server is shutting down.
@@ -282,8 +293,8 @@ fn read_upload(edit connection: listener.Connection) -> Upload {
     }
 
     if line.trim() == "end" { return upload }
-    if not upload.is_refused() and is_memory_short() {
-      upload.abandon(Refusal { code: :full, message: "the server is short of memory" })
+    if not upload.is_refused() and not has_room_for_traces() {
+      upload.abandon(short_of_memory)
       _ = tasks.sleep(reclaim_time)
     }
 
@@ -303,12 +314,21 @@ spec fn were_sent(events: [Event]) -> Bool {
   }
 }
 
-// Not far past half of its memory limit, the runtime ends a large session that grows. That would
-// cost its programmer the trace and breakpoints that she has, so her upload is refused first.
-fn is_memory_short() -> Bool {
+// Traces may take half of the memory. The rest is for lists and replies.
+fn has_room_for_traces() -> Bool { not would_pass(percent: 50, bytes: 0) }
+
+// The runtime ends a session that grows past 65% of the memory, or 75% if it's the only one. That
+// would cost its programmer her trace and breakpoints, so her request is refused a little sooner.
+fn has_room_for(bytes: Int) -> Bool {
+  not would_pass(percent: 64, bytes)
+    or options.effective_max_connections() == 1 and not would_pass(percent: 74, bytes)
+}
+
+// Whether so many more bytes would take the server past that much of its memory limit.
+fn would_pass(percent: Int, bytes: Int) -> Bool {
   runtime.read(:memory) is some(used)
     and runtime.read(:memory_limit) is some(limit)
-    and used > limit / 2
+    and used + bytes > limit / 100 * percent
 }
 
 // The listener calls this whenever a connection ends, unless handle_connection returned normally.
