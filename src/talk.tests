@@ -46,6 +46,30 @@ test "once the input has ended, a travel has 10 seconds" {
   })
 }
 
+// Finishes the travel while another session takes these turns on the core, and returns its notice.
+fn finish_beside(
+  edit connection: listener.Connection,
+  edit debugger: Debugger,
+  turns: [Duration],
+) -> Text {
+  tasks.all(
+    () => finish_travel(edit connection, edit debugger),
+    () => {
+      for turn in turns {
+        Timer.block_core(turn)
+        _ = tasks.sleep(0s)
+      }
+    },
+  ).0
+}
+
+test "waiting for another session doesn't use up a travel's 10 seconds" {
+  while_traveling((_, edit connection, edit debugger) => {
+    expect finish_beside(edit connection, edit debugger, [6s, 6s, 6s, 6s])
+      .ends_with("\nstopped end\n")
+  })
+}
+
 test "a travel ends with the slice in which it was canceled, as a shutdown" {
   while_traveling((_, edit connection, edit debugger) => {
     _ = tasks.within(0s, () => {
