@@ -70,6 +70,25 @@ test "waiting for another session doesn't use up a travel's 10 seconds" {
   })
 }
 
+type Turn = Int where 0 <= it <= 20_000  // in milliseconds
+
+test "a travel whose input has ended stops in the same place, whatever other sessions do" (
+  turns: [Turn],
+) {
+  // Each reading of the clock takes this long, which stands for the travel's own work.
+  (tick_ms, stop) = each((0, "end"), (1000, "end"), (3400, "interrupted"))
+  var notices = List<Text>()
+  for waits in [List<Duration>(), turns.map(ms => Duration.from_ms(ms))] {
+    while_traveling((_, edit connection, edit debugger) => {
+      with Clock = FakeClock { step: tick_ms } {
+        notices.push(finish_beside(edit connection, edit debugger, waits))
+      }
+    })
+  }
+
+  expect notices[0].ends_with("\nstopped {stop}\n") and notices[1] == notices[0]
+}
+
 test "a travel ends with the slice in which it was canceled, as a shutdown" {
   while_traveling((_, edit connection, edit debugger) => {
     _ = tasks.within(0s, () => {
