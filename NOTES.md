@@ -6,7 +6,7 @@
 
 ## What must always hold
 1. The stack and the values that I see at a step are those of the run at that step, however I got there.
-2. Stepping over a call, even one that's recursive or unwound, brings me back to the frame that I was in, either way, unless a breakpoint, the end of the trace or an interruption comes first. Only I can interrupt, until 10 seconds after my input has ended.
+2. Stepping over a call, even one that's recursive or unwound, brings me back to the frame that I was in, either way, unless a breakpoint, the end of the trace or an interruption comes first. Only I can interrupt, until the travel has taken 10 seconds of its own after my input has ended.
 3. Traveling either way stops at the nearest breakpoint whose condition holds. It never passes one, and never stops for one whose condition doesn't hold.
 4. While the server is traveling, only an interruption has any effect, and an interruption does stop it.
 5. The step that I'm told last changed a variable did change it, and no step since has. A variable of the same name in another call is never mistaken for it.
@@ -19,6 +19,7 @@
 12. With no file skipped, `step` goes one step, and `next` and `finish` go no further out than the caller. They're no slower for there being a list.
 13. After an upload that's refused at once, or misspelled, no line that begins with a request's name goes unanswered.
 14. Once I've named a request, nothing that's refused ends my session, and no request ends it for lack of memory.
+15. Waiting for other sessions never gets my travel interrupted.
 
 ## Other rules
 - A connection may be silent for 8 hours anywhere once it has a trace, and within any upload that wasn't refused at once, even after a bad line. Otherwise it has a minute. Each pause counts by itself, and a client that has the 8 hours keeps its place on a full server.

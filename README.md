@@ -186,7 +186,7 @@ Each request gets one reply, whose last line begins with `ok` or `error`. Parts 
 
 **Piped scripts.** You can send a whole script, close your sending side, and read until the server closes.
 - Every request gets its reply, in order, and every `ok traveling` is followed by one stop, or by a `bye`.
-- A travel goes on for up to 10 seconds after the server sees the input end. If it needs longer, it ends with `stopped interrupted`, so keep your sending side open for such a search.
+- A travel gets up to 10 more seconds after the server sees the input end. Only the time spent on it counts, and not its waits for other sessions. If it needs longer, it ends with `stopped interrupted`, so keep your sending side open for such a search.
 - Requests don't wait for a travel. An `interrupt` ends it, and any other that's read during it gets `error traveling`, even `print` or `quit`. So make the move your last line, and `watch` the variables that you want beforehand: the stop shows their values.
 - End each line with a line feed, and each upload with `end`. One that's unfinished when the input ends isn't carried out. It gets one `error syntax`, or the error that it had already earned.
 
@@ -222,4 +222,4 @@ These hold for every trace and every request, once their lines have been parsed.
 Some claims assume that the functions which read a value or word a reply don't crash or hang. Indexes and arithmetic are checked at run time, where a failure would end only that session.
 
 ## What's only tested
-Besides what's named above: parsing, the wording and paging of replies, and the network, which includes pauses and timeouts, the errors for unfinished input, memory, shutdown, and keeping sessions apart. Generated sessions, and short runs of calls and exceptions in every order, are compared with a plain model (src/session.tests), and piped or paused sessions with ones that are neither (src/main.tests). test/run.stet runs the built server on the largest traces, and interrupts, ends the input and shuts down in the middle of a travel. test/memory.stet fills it with traces and clients.
+Besides what's named above: parsing, the wording and paging of replies, and the network, which includes pauses and timeouts, the errors for unfinished input, memory, shutdown, and keeping sessions apart. Generated sessions, and short runs of calls and exceptions in every order, are compared with a plain model (src/session.tests), and piped or paused sessions with ones that are neither (src/main.tests). test/run.stet runs the built server on the largest traces, and interrupts, ends the input and shuts down in the middle of a travel. test/memory.stet fills it with traces and clients, and test/sharing.stet pipes a search while others travel.

@@ -29,7 +29,7 @@ const memory_per_row = 3 * (max_line_size + 64)
 const programmer_silence = 8h
 const stranger_silence = 60s
 
-// How long a travel may go on after the input has ended, since its client may have left.
+// How much time a travel may take after the input has ended, since its client may have left.
 const unattended_time = 10s
 
 // The runtime needs a moment to take back what a large upload has freed. An upload that follows
@@ -173,13 +173,17 @@ fn finish_travel(edit connection: listener.Connection, edit debugger: Debugger) 
     }
   }
 
-  deadline = Clock.monotonic() + unattended_time
   connection.flush()
   connection.mark_idle()
-  while Clock.monotonic() < deadline {
+
+  // Only its own slices count, since other sessions may take any time between them.
+  var spent = 0s
+  while spent < unattended_time {
     invariant debugger.is_still_on(old debugger.travel)
 
+    started = Clock.monotonic()
     if session.travel_on(edit debugger) is some(notice) { return notice }
+    spent += Clock.monotonic() - started
     give_way()
   }
 

@@ -36,8 +36,8 @@ test "a travel sees the input end, once what was sent has been taken in" {
 }
 
 test "once the input has ended, a travel has 10 seconds" {
-  // This clock moves on at each reading, and so once before each slice.
-  (tick_ms, slices) = each((4999, 2), (5000, 1))
+  // This clock moves on at each reading, and so once during each slice.
+  (tick_ms, slices) = each((4999, 3), (5000, 2))
   while_traveling((_, edit connection, edit debugger) => {
     with Clock = FakeClock { step: tick_ms } {
       expect finish_travel(edit connection, edit debugger)

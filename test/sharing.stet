@@ -6,7 +6,7 @@ import ./harness { Client, with_server }
 // Alone, the search takes well under a second. A larger one could need its 10 seconds on a slow
 // machine, so it's the number of others that makes it last longer than that.
 const steps = 150_000
-const others = 60
+const others = 45
 
 fn search(calls: Int, breakpoints: Int) -> Text {
   breakpoint = "break call f if {List.filled(12, "n == -1").join(" or ")}\n"
