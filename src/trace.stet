@@ -184,7 +184,7 @@ pub fn Trace.stack(self, step: Int, skip: Int, count: Int) -> List<Int> {
   // **The stack** has the calls and lines that replaying the trace from its start would give.
   spec replayed = replayed_stack(@events, step)
   claim replayed.size == @places[step].depth
-  claim result.size == (replayed.size - skip).clamp(0, count)
+    and result.size == (replayed.size - skip).clamp(0, count)
   claim every index, at in result {
     0 < at <= step
       and @places[at].frame == replayed[skip + index].call
@@ -194,7 +194,7 @@ pub fn Trace.stack(self, step: Int, skip: Int, count: Int) -> List<Int> {
   // **Holding.** Each of those calls holds the exception that a replay would give it.
   spec holdings = replayed_holdings(@events, step)
   claim holdings.size == replayed.size
-  claim every index, at in result { @places[at].held == holdings[skip + index] }
+    and every index, at in result { @places[at].held == holdings[skip + index] }
 
   var steps = List<Int>(), at = step, level = 0
   proof stack_matches_replay(self, step)

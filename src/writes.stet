@@ -81,8 +81,14 @@ pub fn Writes.variables(
   claim result.1 == all.size and result.0 == all[min(skip, all.size)..].first_items(count)
 
   var found = List<Variable>(), total = 0
-  for variable, steps in @steps {
-    if variable.frame == frame and steps[0] <= step {
+  for at in 0..@steps.size {
+    spec seen =
+      @steps.keys()[..at].filter(each => each.frame == frame and @is_written_by(each, step))
+
+    invariant total == seen.size and found == seen[min(skip, total)..].first_items(count)
+
+    variable = @steps.key_at(at)
+    if variable.frame == frame and @steps.value_at(at)[0] <= step {
       if total >= skip and found.size < count { found.push(variable) }
       total += 1
     }
