@@ -201,8 +201,8 @@ Once any of your lines has begun with a request's name, a line that isn't a requ
 **Limits.** A line has up to 4,096 bytes. A trace has up to a million steps, a million arguments and 64 MiB. A session has up to 256 breakpoints of 64 comparisons each, 256 watches and 256 skipped files. The largest traces load in a second or two, and take 130 to 500 MB each. Uploads are refused while the server is using over half of its memory, which you can set as in `STET_MEMORY=4G`. There's room for a session for each 64 MB of it, and a further client gets `bye full`. Any request that there's no memory for gets `error full`, except that you can always `interrupt`, `delete`, `unwatch`, `unskip` or `quit`.
 
 ## What's proved
-These hold for every trace and every request, once their lines have been parsed. "A replay" is a plain run through the trace from its start (src/replay.stet and src/unwinding.stet). Reading your lines from the connection, parsing them, and wording and sending the replies are only tested, for all of these rules.
-- **Stack and values.** The stack at a step, each variable's value, and which variables a frame has are what a replay gives. So they don't depend on how you arrived. The rows that `stack`, `locals` and `globals` make of them are only tested, as are the `at` and `event` rows.
+These hold for every trace and every request, once their lines have been parsed. "A replay" is a plain run through the trace from its start (src/replay.stet and src/unwinding.stet). Reading your lines from the connection, parsing them, and wording and sending the replies are only tested, for all of these rules. So is the check for memory, which comes first: where a rule says when a request is refused, it may also get `error full`.
+- **Stack and values.** The stack at a step, each variable's value, and which variables a frame has are what a replay gives, on every page. So they don't depend on how you arrived. The rows that `stack`, `locals` and `globals` make of them are only tested, as are the `at` and `event` rows.
 - **Names.** `print`, `changed` and each watch show the variable that the name means in the frame that was asked for. `print` and `changed` are refused only for a frame that isn't there, or while traveling. Every stop shows every watch, in order.
 - **Last change.** `changed` names the last step before the current one that changed the variable, or says `never` if no earlier step did. The two values are those from just before and after that step.
 - **Exceptions.** Which call holds which exception at a step is what a replay gives, and no two calls hold the same one. Each fate is also what a replay gives. An exception that was caught or replaced is uncaught only if it was rethrown afterward, and no call holds one after the step that its fate names. A stop shows the right exception, with its fate. The `holding` in a frame's row and which rows `exceptions` lists are only tested.
@@ -216,10 +216,11 @@ These hold for every trace and every request, once their lines have been parsed.
   - After `next` or `finish`, the calls further out are still at the same lines.
 - **Traveling.** Every request but `interrupt` is refused, and `interrupt` ends the travel where it is. A travel always makes progress, and pauses within one step of every 4,096 tests, counting each step, breakpoint and comparison. That your `interrupt` is read in those pauses, and how soon, are only tested.
 - **After the input has ended,** a travel that goes on ends at its right stop or as interrupted, unless the server shuts down or the connection breaks. That it does go on, gets its 10 seconds, and sends just one stop is only tested.
-- **Changes to a session.** `break`, `delete`, `watch`, `unwatch`, `skip` and `unskip` add or remove just the one that they name, and no id is used again. A stopped session refuses them, and `goto`, only if what they name is missing or a limit has been reached. A refused request or upload changes nothing in the session, and only `quit` asks to end it. That the connection stays open after a refusal is only tested, as are the rows that `breakpoints` and `skips` show.
-- **Uploads.** An upload is read up to its first `end`, and is refused if the input ends before that, or if one of its events can't happen. If it's accepted, the trace has the event of each line, in order, and no other, and the breakpoints, watches and skipped files stay. That a good upload is accepted, up to the limits above, is only tested. So are which line an error names, and dropping the lines of an upload that was refused at once.
+- **Changes to a session.** `break`, `delete`, `watch`, `unwatch`, `skip` and `unskip` add or remove just the one that they name, and no id is used again. A stopped session refuses them, and `goto`, only if what they name is missing or a limit has been reached. A refused request or upload changes nothing in the session, and only `quit` asks to end it. The rows that `breakpoints` and `skips` show are only tested.
+- **Uploads.** An upload is read up to its first `end`, and is refused if the input ends before that, or if one of its events can't happen. If it's accepted, the trace has the event of each line, in order, and no other, and the breakpoints, watches and skipped files stay. That a good upload is accepted, up to the limits above, is only tested. So is which line an error names.
+- **Typos.** A line that begins with a request's name is never chosen for dropping. Once you've sent one, you're never taken to be speaking another protocol, and a blank line never has that effect. The server only decides to hang up on a client that seems to be, or after `quit`. Finding a line's first word, which other lines are dropped, and that nothing else breaks the connection after a refusal are only tested.
 
 Some claims assume that the functions which read a value or word a reply don't crash or hang. Indexes and arithmetic are checked at run time, where a failure would end only that session.
 
 ## What's only tested
-Besides what's named above: parsing, the wording and paging of replies, and the network, which includes pauses and timeouts, the errors for unfinished input, memory, shutdown, and keeping sessions apart. Generated sessions, and short runs of calls and exceptions in every order, are compared with a plain model (src/session.tests), and piped or paused sessions with ones that are neither (src/main.tests). test/run.stet runs the built server on the largest traces, and interrupts, ends the input and shuts down in the middle of a travel. test/memory.stet fills it with traces and clients, and test/sharing.stet pipes a search while others travel.
+Besides what's named above: parsing, the wording and paging of replies, and the network, which includes pauses and timeouts, the errors for unfinished input, memory, shutdown, and keeping sessions apart. Generated sessions, and short runs of calls and exceptions in every order, are compared with a plain model (src/session.tests), mixes of requests, events and typos with another, and piped or paused sessions with ones that are neither (src/main.tests). test/run.stet runs the built server on the largest traces, and interrupts, ends the input and shuts down in the middle of a travel. test/memory.stet fills it with traces and clients, and test/sharing.stet pipes a search while others travel.

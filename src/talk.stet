@@ -77,6 +77,12 @@ fn answer_requests(
   edit debugger: Debugger,
   edit input: Input,
 ) {
+  // **Hanging up.** The server only does that after `quit`, or on a foreigner. So no refusal ends
+  // the session of a client who has named a request.
+  claim if succeeds {
+    input.screen.client is :foreigner or last session.respond returned :close
+  }
+
   var has_had_trace = false
   loop {
     action = next_action(edit connection, edit debugger, edit input) catch Refusal(refusal) {
