@@ -2,7 +2,6 @@
 
 ## Open questions
 - Is an event that follows a blank line dropped, if I have yet to name a request? One rule drops the events after any `error unknown`, and another closes the connection at any line but a blank one. For now, it gets `error unknown` and the connection closes, as it always has, since I have nothing to lose by then.
-- What should a move do when I'm already in a skipped call, after a breakpoint, `goto` or `failure`? The ticket only speaks of being brought into one. For now, `next` still stops at that call's own steps, since it brings me into no other call, and leaving would break rule 2. `step` never arrives in a skipped call, even that one, so it's the way back to my own code.
 
 ## What must always hold
 1. The stack and the values that I see at a step are those of the run at that step, however I got there.
@@ -20,6 +19,7 @@
 13. After an upload that's refused at once, or misspelled, no line that begins with a request's name goes unanswered.
 14. Once I've named a request, nothing that's refused ends my session, and no request ends it for lack of memory.
 15. Waiting for other sessions never gets my travel interrupted.
+16. In a skipped call, `next` stops at that call's own steps. `step` never arrives in a skipped call, even the one that it left from.
 
 ## Other rules
 - A connection may be silent for 8 hours anywhere once it has a trace, and within any upload that wasn't refused at once, even after a bad line. Otherwise it has a minute. Each pause counts by itself, and a client that has the 8 hours keeps its place on a full server.
