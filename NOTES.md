@@ -9,14 +9,14 @@
 3. Traveling either way stops at the nearest breakpoint whose condition holds. It never passes one, and never stops for one whose condition doesn't hold.
 4. While the server is traveling, only an interruption has any effect, and an interruption does stop it.
 5. The step that I'm told last changed a variable did change it, and no step since has. A variable of the same name in another call is never mistaken for it.
-6. A request that's refused, even an upload that goes wrong halfway, leaves my session as it was. Nobody else's session affects what I see.
+6. A request that's refused, even an upload that goes wrong halfway, leaves my session as it was. Nobody else's session affects what I see, except that it can use up the memory, and so get me `error full`.
 7. If I'm told `ok traveling` and keep reading, I get exactly one stop or a `bye`, whether or not I've closed my sending side.
 8. A pause that's within the limits on silence changes nothing in what an upload or a request does.
 9. `failure` and `break uncaught` take me to where an exception was first thrown, and never to one that ends up caught or replaced. `break uncaught *` misses none.
 10. Which call holds which exception at a step is as in the run, however I got there, even in recursion.
 11. `step` misses no step of my own code, in either direction, even where a skipped library calls it.
 12. With no file skipped, `step` goes one step, and `next` and `finish` go no further out than the caller. They're no slower for there being a list.
-13. After an upload that's refused at once, or misspelled, no line that begins with a request's name goes unanswered.
+13. After an upload that's refused at once, or misspelled, no line that begins with a request's name goes unanswered. But a misspelling before any request still closes the connection.
 14. Once I've named a request, nothing that's refused ends my session, and no request ends it for lack of memory.
 15. Waiting for other sessions never gets my travel interrupted.
 16. In a skipped call, `next` stops at that call's own steps. `step` never arrives in a skipped call, even the one that it left from.
