@@ -186,13 +186,14 @@ Each request gets one reply, whose last line begins with `ok` or `error`. Parts 
 
 **Piped scripts.** You can send a whole script, close your sending side, and read until the server closes.
 - Every request gets its reply, in order, and every `ok traveling` is followed by one stop, or by a `bye`.
+- That has a limit: replies that fill the socket and stay unread for a minute end your session. So if you send megabytes of requests, read as you send.
 - A travel gets up to 10 more seconds after the server sees the input end. Only the time spent on it counts, and not its waits for other sessions. If it needs longer, it ends with `stopped interrupted`, so keep your sending side open for such a search.
 - Requests don't wait for a travel. An `interrupt` ends it, and any other that's read during it gets `error traveling`, even `print` or `quit`. So make the move your last line, and `watch` the variables that you want beforehand: the stop shows their values.
 - End each line with a line feed, and each upload with `end`. One that's unfinished when the input ends isn't carried out. It gets one `error syntax`, or the error that it had already earned.
 
 **Errors** are `error CODE MESSAGE`, and change nothing. The code is `unknown` (not a request), `syntax`, `bad_trace` (an event that can't happen), `missing` (no such step, frame, breakpoint, watch, skipped file or failure), `limit`, `full` (the server is short of memory), `traveling` or `not_traveling`. When the server ends a session, it sends `bye idle`, `bye full` or `bye shutdown`.
 
-**Typos.** A line that gets `error unknown` may be a misspelled `upload`. So the lines that follow are dropped without a reply while each begins with an event's name, up to and including an `end`. Any other line ends that, and is treated as usual, so two typos in a row get two errors. The rule has a limit: each blank line or other non-event in such a trace still gets an error. With many thousands of those, read as you send, since replies that fill the socket and stay unread for a minute end your session.
+**Typos.** A line that gets `error unknown` may be a misspelled `upload`. So the lines that follow are dropped without a reply while each begins with an event's name, up to and including an `end`. Any other line ends that, and is treated as usual, so two typos in a row get two errors. The rule has a limit: each blank line or other non-event in such a trace still gets an error. With many thousands of those, read as you send, as for a long piped script.
 
 Once any of your lines has begun with a request's name, a line that isn't a request is only refused. Before that, it also closes the connection, unless it's blank or too long, since you may be speaking another protocol. That includes a misspelled `upload`.
 
