@@ -1,17 +1,16 @@
 // These tests run the real main on a simulated network and clock.
 import tasks
 import server/scenarios { checkpoint, send_sigterm, wait, write_bytes }
+import ./client {
+  errors_in, in_brief, long_upload, on_line_2, pipe, run_script, send, slow_session, too_long,
+  upload_long_trace,
+}
 import ./session { steps_per_slice }
 
 with scenarios
 
 fn with_server(scenario: fn()) {
   scenarios.run(main, settings: ["--listen", "127.0.0.1:8090"], scenario)
-}
-
-// Sends text on the named connection, which stays open, and returns what arrives within a second.
-fn send(connection: Str, text: Str) -> Text {
-  write_bytes(connection, text, 1s).bytes().utf8_lossy()
 }
 
 test "an upload gets one reply, at its end" {
@@ -59,7 +58,7 @@ test "a mistake or a bad upload doesn't cost a programmer her session" {
     expect send("a", "upload\ncall main a.c:1\nend\ngoto 1\n").ends_with("\nok\n")
     position = send("a", "where\n")
     expect send("a", "wher\n").starts_with("error unknown ")
-    expect send("a", "{"x".repeat(9000)}\n") == "error limit a line can have 4096 bytes\n"
+    expect send("a", "{"x".repeat(9000)}\n") == too_long
     expect send("a", "upload\ncall f b.c:1\njump\nend\n").starts_with("error syntax line 2: ")
     expect send("a", "where\n") == position
 
@@ -235,16 +234,6 @@ test "whatever she uploads, a typo never ends her session, and nor does a pause 
   })
 }
 
-// Uploads a trace that takes a few slices to cross, and returns its last step.
-fn upload_long_trace(connection: Str) -> Int {
-  lines = "line 2\n".repeat(3 * steps_per_slice)
-  last_step = 3 * steps_per_slice + 1
-  expect send(connection, "upload\ncall main a.c:1\n{lines}end\n") == "ok {last_step} steps\n"
-  last_step
-}
-
-fn on_line_2(step: Int) -> Text { "at {step} depth 1 in main a.c:2\nevent line 2\n" }
-
 test "a long travel refuses other requests, and can be interrupted" {
   with_server(() => {
     _ = upload_long_trace("a")
@@ -273,8 +262,6 @@ test "half of a request doesn't hold up a travel" {
     expect send("a", "re\n") == "{position}ok\n"
   })
 }
-
-const too_long = "error limit a line can have 4096 bytes\n"
 
 test "a line that's too long is refused during a travel, which can still be interrupted" {
   with_server(() => {
@@ -376,21 +363,6 @@ test "someone who is refused an upload can go on without sending its end" {
   })
 }
 
-// Puts " / " between rows, and shows an error by its code alone.
-fn in_brief(reply: Str) -> Text {
-  rows = reply.lines().map(row => match row.strip_prefix("error ") {
-    some(rest) => rest.cut(' ').0
-    none => row
-  })
-
-  rows.join(" / ")
-}
-
-// Sends lines that have " / " between them, and returns the replies in the same way.
-fn run_script(connection: Str, script: Str) -> Text {
-  in_brief(send(connection, script.replace(" / ", "\n") + "\n"))
-}
-
 const short_upload = "upload / call main app:1 / end"
 const at_start = "at 0 depth 0 / ok"
 
@@ -445,27 +417,12 @@ test "before any request, a blank line is only refused, and any other closes the
   })
 }
 
-// Sends a script on a new connection, closes the sending side, and returns the rows that arrive.
-// The server then has to close the connection, without a reset.
-fn pipe(script: Str) -> List<Text> {
-  :ok(socket) = Net.connect("127.0.0.1", 8090) else panic("couldn't connect")
-  expect Net.write(socket, script) is :sent
-  Net.shutdown(socket)
-  var received = List<u8>()
-  loop {
-    outcome = tasks.limit_waits(1s, () => Net.read(socket, edit received, 4096))
-    if outcome is :ok(_) { continue }
-    expect outcome is :closed
-    return received.utf8_lossy().lines().map(row => copy row)
-  }
-}
+const late_change = long_upload(20_000, ending: "set x 1\nline 3\n")
+const long_search = "{late_change}watch x\nbreak change x\ncontinue\n"
+const search_begun: List<Str> = ["ok 20003 steps", "ok", "ok breakpoint 1", "ok traveling"]
 
-const long_upload = "upload\ncall f a:1\n{"line 2\n".repeat(20_000)}set x 1\nline 3\nend\n"
-const long_search = "{long_upload}watch x\nbreak change x\ncontinue\n"
-const search_begun: List<Text> = ["ok 20003 steps", "ok", "ok breakpoint 1", "ok traveling"]
-
-const search_stop: List<Text> = [
-  "at 20002 depth 1 in f a:2",
+const search_stop: List<Str> = [
+  "at 20002 depth 1 in main a.c:2",
   "event set x 1",
   "watch x 1",
   "stopped breakpoint 1",
@@ -473,10 +430,10 @@ const search_stop: List<Text> = [
 
 test "a piped script gets the stop of a long travel" {
   with_server(() => {
-    expect pipe(long_search) == search_begun + search_stop
-    expect pipe("{long_upload}goto 20003\ncontinue back\n").last_items(3)
+    expect pipe(long_search).lines() == search_begun + search_stop
+    expect pipe("{late_change}goto 20003\ncontinue back\n").lines().last_items(3)
       == ["ok traveling", "at 0 depth 0", "stopped start"]
-    expect pipe("{long_search}print x\n")
+    expect pipe("{long_search}print x\n").lines()
       == search_begun
         + ["error traveling only interrupt is accepted until the travel stops"]
         + search_stop
@@ -484,20 +441,10 @@ test "a piped script gets the stop of a long travel" {
 }
 
 test "a line or an upload that's unfinished when the input ends gets one error" {
-  (script, error) = each(
-    ("upload\ncall f a:1\n", "error syntax "),
-    ("where", "error syntax "),
-    ("upload\nreturn\n", "error bad_trace "),
-  )
-  with_server(() => {
-    rows = pipe(script)
-    expect rows.size == 1 and rows[0].starts_with(error)
-  })
+  (script, error) =
+    each(("upload\ncall f a:1\n", "syntax"), ("where", "syntax"), ("upload\nreturn\n", "bad_trace"))
+  with_server(() => { expect in_brief(pipe(script)) == error })
 }
-
-// The breakpoint never holds, but makes this small trace take six slices to cross.
-const slow_session = "upload\ncall f a:1\n{"line 2\n".repeat(380)}end\nwatch n\n"
-  + "break call f if {List.filled(60, "n == -1").join(" or ")}\n"
 
 // What a script may have in it.
 table Command | lines: Str {
@@ -521,11 +468,11 @@ test "closing the sending side changes no reply, and each travel gets one stop" 
 ) {
   script = slow_session + commands.map(command => command.lines).join("")
   with_server(() => {
-    rows = pipe(script)
-    expect rows.join("\n") == send("open", script).trim_end()
+    replies = pipe(script)
+    expect replies == send("open", script)
 
     var is_traveling = false
-    for row in rows {
+    for row in replies.lines() {
       if row == "ok traveling" or row.starts_with("stopped ") {
         expect is_traveling == row.starts_with("stopped ")
         is_traveling = not is_traveling
@@ -540,10 +487,7 @@ test "wherever the input ends in a request or an upload, it gets one error and i
   whole = each("where\r\n", "upload\ncall f a:1\r\nend\r\n")
   with_server(() => {
     expect pipe("").is_empty()
-    for size in 1..whole.size {
-      rows = pipe(whole[..size])
-      expect rows.size == 1 and rows[0].starts_with("error syntax ")
-    }
+    for size in 1..whole.size { expect in_brief(pipe(whole[..size])) == "syntax" }
   })
 }
 
@@ -561,29 +505,23 @@ const endings: List<(Text, Text, Text)> = [
   ("upload\n{"x".repeat(9000)}", "limit", "traveling"),
   ("upload trace.txt\n", "syntax", "syntax"),
   ("upload trace.txt\ncall g b:1\nend", "syntax", "syntax"),
-  ("upload trace.txt\n{" ".repeat(9000)}where", "syntax limit", "syntax limit"),
+  ("upload trace.txt\n{" ".repeat(9000)}where", "syntax / limit", "syntax / limit"),
   ("upload trace.txt\nx{" ".repeat(9000)}where", "syntax", "syntax"),
-  ("upload trace.txt\nend\nwher", "syntax syntax", "syntax syntax"),
-  ("upload trace.txt\ninterrupt", "syntax syntax", "syntax syntax"),
+  ("upload trace.txt\nend\nwher", "syntax / syntax", "syntax / syntax"),
+  ("upload trace.txt\ninterrupt", "syntax / syntax", "syntax / syntax"),
 ]
 
 test "however a script ends, it gets the errors that it earned, and its travel's stop" {
   is_traveling = each(false, true)
   start = slow_session + if is_traveling { "continue\n" } else { "" }
   with_server(() => {
-    usual = send("open", start).trim_end()
+    usual = send("open", start)
     for (ending, when_stopped, when_traveling) in endings {
-      rows = pipe(start + ending)
-      codes = rows.filter_map(row => (try row.strip_prefix("error ")).cut(' ').0)
-      expect codes.join(" ") == if is_traveling { when_traveling } else { when_stopped }
-      expect rows.filter(row => not row.starts_with("error ")).join("\n") == usual
+      replies = pipe(start + ending)
+      expect errors_in(replies) == if is_traveling { when_traveling } else { when_stopped }
+      expect replies.lines().filter(row => not row.starts_with("error ")) == usual.lines()
     }
   })
-}
-
-// The codes of the errors that a piped script gets.
-fn errors_of(script: Str) -> Text {
-  in_brief(pipe(script).filter(row => row.starts_with("error ")).join("\n"))
 }
 
 // The server holds about 4 KB of a line, so some of these sizes cut through the first word.
@@ -599,7 +537,7 @@ test "after an upload that's refused at once, just the lines that name a request
       for tail_size in tail_sizes {
         line = " ".repeat(indent) + word + " goto".repeat(4000).first_bytes(tail_size)
         answer = if line.size > 4096 { "limit" } else { "syntax" }
-        expect errors_of(slow_session + start + line + ending)
+        expect errors_in(pipe(slow_session + start + line + ending))
           == if is_request { "{refusal} / {answer}" } else { refusal }
       }
     }
@@ -640,6 +578,8 @@ table Line     | role: Role | reply: Str   | sent: Text {
 
 type Lines = List<Line> where it.size <= 30
 
+fn text_of(lines: [Line]) -> Text { lines.map(line => "{line.sent}\n").join("") }
+
 // The replies that README.md promises.
 fn replies_to(lines: [Line]) -> List<Str> {
   line = lines.first() else return []
@@ -654,15 +594,11 @@ fn past_dropped(lines: [Line], is_dropped: fn(Line) -> Bool) -> [Line] {
   if lines[at].role is :end { lines[at + 1..] } else { lines[at..] }
 }
 
-fn pipe_lines(start: Str, lines: [Line]) -> Text {
-  in_brief(pipe(start + lines.map(line => "{line.sent}\n").join("")).join("\n"))
-}
-
 test "whatever lines she sends, only what follows a refused upload or a typo is dropped" (
   lines: Lines,
 ) {
   with_server(() => {
-    expect pipe_lines("upload\ncall f a:1\nend\n", lines)
+    expect in_brief(pipe("upload\ncall f a:1\nend\n{text_of(lines)}"))
       == (["ok 1 steps"] + replies_to(lines)).join(" / ")
   })
 }
@@ -681,14 +617,14 @@ test "a line closes the connection only if it's unknown, isn't blank, and comes 
   with_server(() => {
     for first in Line.all {
       script = [first] + lines
-      expect pipe_lines("", script) == replies_to_stranger(script).join(" / ")
+      expect in_brief(pipe(text_of(script))) == replies_to_stranger(script).join(" / ")
     }
   })
 }
 
 test "a misspelled upload gets one error during a travel too, and even if it's unfinished" {
   start = slow_session + each("", "continue\n") + "uplaod\n"
-  events = Line.all.filter(line => line.role is :event).map(line => "{line.sent}\n").join("")
+  events = text_of(Line.all.filter(line => line.role is :event))
   (ending, errors) = each(
     ("end\ngoto\n", "unknown / syntax"),
     ("end", "unknown"),
@@ -697,7 +633,7 @@ test "a misspelled upload gets one error during a travel too, and even if it's u
     ("lin", "unknown / syntax"),
     ("goto", "unknown / syntax"),
   )
-  with_server(() => { expect errors_of(start + events + ending) == errors })
+  with_server(() => { expect errors_in(pipe(start + events + ending)) == errors })
 }
 
 test "a web page's request gets no reply, though it looks like input that has ended" {
