@@ -1,6 +1,6 @@
 import ./debugger { max_breakpoints }
 import ./helpers {
-  ask, failed_run, fatal_row, handled_row, loaded, notice_after, send_trace, stop_after,
+  ask, failed_run, fatal_row, handled_row, loaded, notice_after, send_trace, stop_after, stop_from,
 }
 import ./session
 
@@ -63,8 +63,7 @@ test "a breakpoint cuts any move short, and is reported even where the move woul
     (3, "step", "4 breakpoint 1"),
     (4, "step", "5 arrived"),
   ] {
-    _ = ask(edit debugger, "goto {from}")
-    expect (from, move, stop_after(edit debugger, move)) == (from, move, stop)
+    expect (from, move, stop_from(edit debugger, from, move)) == (from, move, stop)
   }
 }
 

@@ -42,6 +42,14 @@ pub fn loaded(trace: Str) -> Debugger {
   debugger
 }
 
+// A session with that trace, which skips these files. They have commas between them.
+pub fn skipping(files: Str, trace: Str) -> Debugger {
+  var debugger = loaded(trace)
+  for file in files.split(',') { expect ask(edit debugger, "skip {file}") == "ok" }
+
+  debugger
+}
+
 // Returns the reply's lines, with " | " between them.
 pub fn ask(edit debugger: Debugger, line: Str) -> Text {
   action = session.respond(edit debugger, request.parse(line)) catch refusal {
@@ -65,4 +73,10 @@ pub fn stop_after(edit debugger: Debugger, move: Str) -> Text {
   notice = notice_after(edit debugger, move)
   reason = notice.cut_text(" | stopped ").1 else panic("a notice ends with a reason")
   "{debugger.step} {reason}"
+}
+
+// The same, for a move that sets out from that step.
+pub fn stop_from(edit debugger: Debugger, from: Int, move: Str) -> Text {
+  _ = ask(edit debugger, "goto {from}")
+  stop_after(edit debugger, move)
 }

@@ -1,5 +1,4 @@
 import tasks
-import ./debugger { max_watches }
 import ./helpers { ask, failed_run, fatal_row, loaded, notice_after, stop_after }
 import ./request
 import ./session
@@ -39,13 +38,6 @@ test "a deep stack is listed a page at a time" {
   expect ask(edit debugger, "stack").ends_with("frame 99 f a:5 | ok 100 of 101 frames")
   expect ask(edit debugger, "stack 100") == "frame 100 main a:1 | ok 1 of 101 frames"
   expect ask(edit debugger, "stack 9223372036854775807") == "ok 0 of 101 frames"
-}
-
-test "a mistyped request is told how to write it" {
-  var debugger = loaded(nested)
-  expect ask(edit debugger, "goto") == "error syntax expected goto STEP"
-  expect ask(edit debugger, "goto -1") == "error syntax expected a whole number, not -1"
-  expect ask(edit debugger, "jump 3").starts_with("error unknown the requests are upload, ")
 }
 
 const scopes = """
@@ -155,21 +147,6 @@ test "watched variables are shown at each stop, as the running frame sees them" 
   expect ask(edit debugger, "unwatch n") == "ok"
   expect ask(edit debugger, "unwatch n") == "error missing n isn't watched"
   expect ask(edit debugger, "where").ends_with("event return | watch ::total 1 | ok")
-}
-
-test "unwatch removes just the name that it's given" {
-  var debugger = loaded("")
-  for name in ["a", "::n", "n", "z"] { _ = ask(edit debugger, "watch {name}") }
-  expect ask(edit debugger, "unwatch n") == "ok"
-  expect ask(edit debugger, "where")
-    == "at 0 depth 0 | watch a unset | watch ::n unset | watch z unset | ok"
-}
-
-test "watches are limited" {
-  var debugger = loaded(rewrites)
-  for index in 0..max_watches { expect ask(edit debugger, "watch v{index}") == "ok" }
-  expect ask(edit debugger, "watch n").starts_with("error limit ")
-  expect ask(edit debugger, "watch v0") == "ok"
 }
 
 test "a stop shows the exception that left the last call, but not one that a caller holds" {

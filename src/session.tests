@@ -272,7 +272,7 @@ fn Model.is_throw(self, kind: Word?, step: Int) -> Bool {
   @run[step].event.starts_with("throw {kind?.name else ""}")
 }
 
-fn Model.is_caught(self, trap: Trap, step: Int) -> Bool {
+fn Model.is_hit(self, trap: Trap, step: Int) -> Bool {
   now = @run[step]
   is_there = match trap.spot {
     :line(file, line) =>
@@ -300,12 +300,12 @@ fn Model.travel(self, from: Int, move: Move, delta: Int) -> (Int, Text) {
   var step = from
   while @run.get(step + delta) is some(now) {
     step += delta
-    var caught = ""
+    var hits = ""
     for index, kept in @traps {
-      if kept is some(trap) and @is_caught(trap, step) { caught.add(" {index + 1}") }
+      if kept is some(trap) and @is_hit(trap, step) { hits.add(" {index + 1}") }
     }
 
-    if caught != "" { return (step, "breakpoint{caught}") }
+    if hits != "" { return (step, "breakpoint{hits}") }
 
     running = now.stack.first()?.id
     is_done = match move {

@@ -1,4 +1,4 @@
-import ./helpers { ask, failed_run, fatal_row, loaded, notice_after, stop_after }
+import ./helpers { ask, failed_run, fatal_row, loaded, notice_after, stop_after, stop_from }
 
 const recursive = """
   call main a:1
@@ -36,8 +36,7 @@ test "each move stops where it should" {
     (0, "step back", "0 start"),
     (0, "finish", "12 end"),
   ] {
-    _ = ask(edit debugger, "goto {from}")
-    expect (from, move, stop_after(edit debugger, move)) == (from, move, stop)
+    expect (from, move, stop_from(edit debugger, from, move)) == (from, move, stop)
   }
 }
 
