@@ -67,6 +67,12 @@ pub fn Client.travel(edit self, move: Str, expected: Str) {
   @receive(expected)
 }
 
+// Sends all the requests, and then reads their replies.
+pub fn Client.add_breakpoints(edit self, requests: Str) {
+  @send(requests)
+  for _ in requests.lines() { @receive("ok breakpoint") }
+}
+
 // A run that overflowed its stack. It has as many steps and arguments as a trace can.
 pub fn runaway_recursion() -> Text {
   List.filled_by(max_steps, n => "call f a.c:1 n={n}\n").join("")
@@ -79,3 +85,19 @@ pub fn most_exceptions() -> Text {
 
 // Its name is nearly as long as a line can be.
 pub fn long_file(n: Int) -> Text { "{"f".repeat(4080)}{n.zero_pad(3)}" }
+
+// Requests for breakpoints that never hold, and that make all their comparisons at each call of
+// `f`.
+pub fn slow_breakpoints(count: Int, comparisons: Int) -> Text {
+  "break call f if {List.filled(comparisons, "n == -1").join(" or ")}\n".repeat(count)
+}
+
+// Connects, uploads so many calls of `f`, and sets those breakpoints.
+pub fn searcher(port: net.Port, calls: Int, breakpoints: Str) -> Client {
+  var client = Client.new(port)
+  client.ask(upload_of_calls(calls), "ok {calls} steps")
+  client.add_breakpoints(breakpoints)
+  client
+}
+
+pub fn upload_of_calls(calls: Int) -> Text { "upload\n{"call f a.c:1 n=0\n".repeat(calls)}end" }

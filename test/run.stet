@@ -2,7 +2,10 @@
 // what arrives in the middle of a travel.
 import net
 import settings
-import ./harness { Client, long_file, max_steps, most_exceptions, runaway_recursion, with_server }
+import ./harness {
+  Client, long_file, max_steps, most_exceptions, runaway_recursion, searcher, slow_breakpoints,
+  upload_of_calls, with_server,
+}
 
 fn browse_deepest_stack(edit client: Client) {
   trace = runaway_recursion()
@@ -17,15 +20,12 @@ fn browse_deepest_stack(edit client: Client) {
   client.ask("print n", "ok 3")
 }
 
-fn add_slowest_breakpoints(edit client: Client) {
-  condition = List.filled(64, "n < -1").join(" or ")
-  client.send("break call f if {condition}\n".repeat(255))
-  for _ in 0..255 { client.receive("ok breakpoint") }
-}
+// They leave room for just one more.
+const slowest_breakpoints = slow_breakpoints(255, comparisons: 64)
 
 // With all these breakpoints, crossing the deepest stack would take many minutes.
 fn interrupt_slowest_travel(edit client: Client, edit other: Client) {
-  add_slowest_breakpoints(edit client)
+  client.add_breakpoints(slowest_breakpoints)
   client.ask("continue", "ok traveling")
   started = Clock.monotonic()
   other.ask("where", "ok")
@@ -111,9 +111,7 @@ fn cross_largest_library(edit client: Client) {
 
 // Connects, and starts a travel that would take minutes.
 fn traveler(port: net.Port) -> Client {
-  var client = Client.new(port)
-  client.ask("upload\n{"call f a.c:1 n=0\n".repeat(50_000)}end", "ok 50000 steps")
-  add_slowest_breakpoints(edit client)
+  var client = searcher(port, calls: 50_000, slowest_breakpoints)
   client.ask("continue", "ok traveling")
   client
 }
@@ -121,8 +119,7 @@ fn traveler(port: net.Port) -> Client {
 // The travel would take minutes, and the server can't tell whether its client is still there.
 fn pipe_slow_travel(port: net.Port) {
   var client = Client.new(port)
-  breakpoints = "break call f if {List.filled(60, "n == -1").join(" or ")}\n".repeat(100)
-  client.send("upload\n{"call f a:1 n=0\n".repeat(200_000)}end\n{breakpoints}continue\n")
+  client.send("{upload_of_calls(200_000)}\n{slow_breakpoints(100, comparisons: 60)}continue\n")
   Net.shutdown(client.socket)
   client.receive("ok 200000 steps")
   for _ in 0..100 { client.receive("ok breakpoint") }
