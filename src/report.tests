@@ -69,6 +69,22 @@ test "each call has its own variables, which exist once they're written" {
   expect ask(edit debugger, "print n 1") == "ok 2"
 }
 
+test "variables are listed a page at a time, in the order of their first writes" {
+  sets = List.filled_by(102, n => "set v{n} {n}\n").join("")
+  var debugger = loaded("call f a:1\n{sets}set v0 7")
+  _ = ask(edit debugger, "goto 104")
+  rows = List.filled_by(99, n => "var v{n + 1} {n + 1}").join(" | ")
+  expect ask(edit debugger, "locals") == "var v0 7 | {rows} | ok 100 of 102 variables"
+  expect ask(edit debugger, "locals 0 100") == "var v100 100 | var v101 101 | ok 2 of 102 variables"
+
+  _ = ask(edit debugger, "goto 102")
+  largest = Int.max_value()
+  expect ask(edit debugger, "locals 0 100") == "var v100 100 | ok 1 of 101 variables"
+  expect ask(edit debugger, "locals 0 {largest}") == "ok 0 of 101 variables"
+  expect ask(edit debugger, "globals {largest}") == "ok 0 of 0 variables"
+  expect ask(edit debugger, "locals {largest}").starts_with("error missing ")
+}
+
 test "a local hides a global, but only in its own frame" {
   var debugger = loaded(scopes)
   _ = ask(edit debugger, "goto 4")

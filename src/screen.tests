@@ -72,6 +72,7 @@ test "before any request, a blank line is only refused, and any other closes the
     ("\nwhere\n", "unknown / {at_start}", false),
     ("hello\nwhere\n", "unknown", true),
     ("\nhello\nwhere\n", "unknown / unknown", true),
+    ("\ncall f a:1\nwhere\n", "unknown / unknown", true),
   )
   with_server(() => {
     reply = write_bytes("a", script, 1s)
@@ -206,6 +207,27 @@ test "a request that's too long ends the dropping of a refused upload, and an ev
       == "ok 1 steps / syntax / limit / unknown / {at_start}"
     expect run_script("b", "{short_upload} / upload x / call {long} a:1 / oops / end / where")
       == "ok 1 steps / syntax / {at_start}"
+  })
+}
+
+test "a request ends the dropping, and so does an `end` that's alone on its line" {
+  with_server(() => {
+    reply = write_bytes("a", "upload\ncall main app:1\nend\nuplaod\nline 2\nquit\nwhere\n", 1s)
+    expect in_brief(reply.bytes().utf8_lossy()) == "ok 1 steps / unknown / ok bye"
+    expect reply.is_closed()
+
+    lines = "upload x / end x / End / uplaod /  end  / line 2"
+    expect run_script("b", "{short_upload} / {lines} / where")
+      == "ok 1 steps / syntax / unknown / {at_start}"
+  })
+}
+
+test "one long line's start is never taken for another's" {
+  long = "f".repeat(5000)
+  lines = "upload / where {long} / end / uplaod / call {long} a:1 / goto {long} / line 2 / {long} / line 3"
+  with_server(() => {
+    expect run_script("a", "{short_upload} / {lines} / where")
+      == "ok 1 steps / limit / unknown / limit / unknown / limit / unknown / {at_start}"
   })
 }
 

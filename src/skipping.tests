@@ -73,6 +73,16 @@ test "continue, goto, failure, changed and stack take no notice of the list" {
   }
 }
 
+test "skipping a file that's named by a number has nothing to do with a page's offset" {
+  var debugger = skipping("1", "call main app:1\ncall f 1:5\nthrow A\ncall g 1:9")
+  _ = ask(edit debugger, "goto 4")
+  expect ask(edit debugger, "stack 1")
+    == "frame 1 f 1:5 holding 3 | frame 2 main app:1 | ok 2 of 3 frames"
+  expect ask(edit debugger, "skips") == "skip 1 | ok 1 files"
+  expect notice_after(edit debugger, "finish back")
+    == "at 1 depth 1 in main app:1 | event call main app:1 | stopped arrived"
+}
+
 test "next and finish go on outward, past further callbacks, either way" {
   var debugger = skipping("lib", library_run)
   move = each("next", "finish")

@@ -43,6 +43,13 @@ pub fn Client.receive(edit self, expected: Str) {
   if not line.starts_with(expected) { panic("expected `{expected}`, but got `{line}`") }
 }
 
+pub fn Client.receive_rows(edit self, rows: [Str]) {
+  for expected in rows {
+    row = @row()
+    if row != expected { panic("expected `{expected}`, but got `{row}`") }
+  }
+}
+
 // The server has to close the connection, without a reset and with nothing more to say.
 pub fn Client.expect_end(edit self) {
   line = @connection.read_line(8192) catch reason {

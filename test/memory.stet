@@ -25,6 +25,19 @@ fn retry_with_shorter_trace(edit client: Client) {
   client.receive("ok 420000 steps")
 }
 
+// One of these traces fits in 400 MB, but the old one counts until the new one has been accepted.
+fn make_room_with_empty_upload(edit client: Client) {
+  upload = "upload\n{List.filled_by(300_000, n => "call f a:1 n={n}\n").join("")}end"
+  client.ask(upload, "ok 300000 steps")
+  client.ask("break call f", "ok breakpoint 1")
+  client.ask(upload, "error full ")
+  client.send("goto 1\n")
+  client.receive_rows(["at 1 depth 1 in f a:1", "event call f a:1 n=0", "ok"])
+
+  client.send("upload\nend\n{upload}\nbreakpoints\n")
+  client.receive_rows(["ok 0 steps", "ok 300000 steps", "breakpoint 1 call f", "ok 1 breakpoints"])
+}
+
 // Of a megabyte each. That's more than the sockets hold, so the server is left with one.
 const unread_replies = 16
 
@@ -161,6 +174,11 @@ fn main() {
   with_server(port, "340M", () => {
     var client = Client.new(port)
     retry_with_shorter_trace(edit client)
+  })
+
+  with_server(port, "400M", () => {
+    var client = Client.new(port)
+    make_room_with_empty_upload(edit client)
   })
 
   for (memory, sessions) in [("200M", 3), ("400M", 6)] {
