@@ -8,7 +8,7 @@ import ./travel { Stop }
 import ./value { Value }
 import ./writes { Variable }
 
-const page_size = 100
+pub const page_size = 100
 
 pub fn answer(debugger: Debugger, query: Query) -> Text {
   // **Names.** A reply is about the variable that the name means in the frame that was asked for.
@@ -62,20 +62,6 @@ pub fn answer(debugger: Debugger, query: Query) -> Text {
     }
   }
 }
-
-// The most rows that the answer to a query can have, with its last line.
-pub fn max_rows(debugger: Debugger, query: Query) -> Int {
-  match query {
-    :position => rows_in_stop(debugger.watches.size)
-    :stack(_) | :locals(_, _) | :globals(_) | :exceptions(_) => page_size + 1
-    :print(_, _) | :last_change(_, _) => 4  // Two values count as two rows.
-    :breakpoints => debugger.breakpoints.size + 1
-    :skips => debugger.skips.size + 1
-  }
-}
-
-// Besides the watches, there are the position, its event, its exception and the last line.
-pub fn rows_in_stop(watches: Int) -> Int { watches + 4 }
 
 spec fn value_meant(debugger: Debugger, name: Name, level: Int) -> Value? {
   replayed_value(debugger.trace, debugger.meaning(name, level), debugger.step)

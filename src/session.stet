@@ -1,5 +1,5 @@
 // Carries out requests. Nothing here waits, so its tests need no network.
-import ./debugger { Debugger, Numbered, max_watches }
+import ./debugger { Debugger, Numbered }
 import ./refusal { Refusal, refuse }
 import ./report
 import ./request { Request }
@@ -178,25 +178,6 @@ spec fn is_possible(debugger: Debugger, request: Request) -> Bool {
     :skip(file) => debugger.skips.has(file) or debugger.skips.size < 256
     :unskip(file) => debugger.skips.has(file)
     :upload | :query(_) | :move(_, _) | :quit => true
-  }
-}
-
-// How many rows there has to be memory for, or none if the request mustn't be refused for lack of
-// it.
-pub fn rows_needed(debugger: Debugger, request: Request) -> Int? {
-  // She can always stop a travel, make room or leave.
-  claim if request is :interrupt | :delete_breakpoint(_) | :unwatch(_) | :unskip(_) | :quit {
-    result is none
-  }
-
-  if debugger.is_traveling() { return none }
-  match request {
-    :query(query) => report.max_rows(debugger, query)
-    :go_to(_) | :go_to_failure | :move(_, _) => report.max_rows(debugger, :position)
-    // A list only grows while that leaves room for anyone's stop, which can't be refused.
-    :add_breakpoint(_) | :watch(_) | :skip(_) => report.rows_in_stop(max_watches)
-    // An upload is checked at each line.
-    :upload | :interrupt | :delete_breakpoint(_) | :unwatch(_) | :unskip(_) | :quit => none
   }
 }
 

@@ -1,11 +1,11 @@
 // Handles one connection: it reads each request, and sends the reply.
 import net
-import runtime
 import tasks
 import server/listener
 import ./debugger { Debugger }
 import ./event { Event }
-import ./refusal { Refusal, refuse }
+import ./memory
+import ./refusal { Refusal }
 import ./report
 import ./request
 import ./screen { Screen }
@@ -13,17 +13,12 @@ import ./session { Action }
 import ./travel { Stop }
 import ./upload { Upload }
 
-const max_line_size = 4096
+pub const max_line_size = 4096
 
 // This much without a line feed is too long, even if it ends with a carriage return.
 const overlong_size = max_line_size + 2
 
 const overlong = Refusal { code: :limit, message: "a line can have {max_line_size} bytes" }
-
-const short_of_memory = Refusal { code: :full, message: "the server is short of memory" }
-
-// A row is at most a line and a few words, and is held three times over while its reply is built.
-const memory_per_row = 3 * (max_line_size + 64)
 
 // How long a client may be silent if she has had a trace or is uploading one, and if not.
 const programmer_silence = 8h
@@ -32,24 +27,13 @@ const stranger_silence = 60s
 // How much time a travel may take after the input has ended, since its client may have left.
 const unattended_time = 10s
 
-// The runtime needs a moment to take back what a large upload has freed. An upload that follows
-// within about 0.1 s can be charged for all of that as well, and be refused though it fits.
-const reclaim_time = 1s
-
 const never_woken = tasks.Notify.new()
 
-// The most that a session holds besides its trace: breakpoints, watches, skips and an unread reply.
-const session_memory = 8 << 20
-
-// The listener would fill half of the memory with sessions. But traces may take half already, and
-// the runtime ends sessions at about two thirds. So each counts four times, and they take an
-// eighth.
 pub const options: listener.Options = listener.Options {
+  ..memory.listener_options,
   idle_timeout: stranger_silence,
   read_timeout: stranger_silence,
   shutdown_timeout: 4s,
-  files_per_connection: 0,
-  memory_per_connection: 4 * session_memory,
 }
 
 // What's remembered of the input. `opening` is how the current line began, if it's too long to
@@ -138,11 +122,7 @@ fn next_action(
 
   line = try read_admitted_line(edit connection, edit input)
   asked = request.parse(line)
-  if session.rows_needed(debugger, asked) is some(rows)
-      and not has_room_for(rows * memory_per_row) {
-    fail short_of_memory
-  }
-
+  if not memory.has_room_for_request(debugger, asked) { fail memory.shortage }
   session.respond(edit debugger, asked)
 }
 
@@ -303,9 +283,9 @@ fn read_upload(edit connection: listener.Connection) -> Upload {
     }
 
     if line.trim() == "end" { return upload }
-    if not upload.is_refused() and not has_room_for_traces() {
-      upload.abandon(short_of_memory)
-      _ = tasks.sleep(reclaim_time)
+    if not upload.is_refused() and not memory.has_room_for_traces() {
+      upload.abandon(memory.shortage)
+      _ = tasks.sleep(memory.reclaim_time)
     }
 
     upload.add_line(line)
@@ -322,23 +302,6 @@ spec fn were_sent(events: [Event]) -> Bool {
       and event.parse_line(line) returns sent
       and sent == recorded
   }
-}
-
-// Traces may take half of the memory. The rest is for lists and replies.
-fn has_room_for_traces() -> Bool { not would_pass(percent: 50, bytes: 0) }
-
-// The runtime ends a session that grows past 65% of the memory, or 75% if it's the only one. That
-// would cost its programmer her trace and breakpoints, so her request is refused a little sooner.
-fn has_room_for(bytes: Int) -> Bool {
-  not would_pass(percent: 64, bytes)
-    or options.effective_max_connections() == 1 and not would_pass(percent: 74, bytes)
-}
-
-// Whether so many more bytes would take the server past that much of its memory limit.
-fn would_pass(percent: Int, bytes: Int) -> Bool {
-  runtime.read(:memory) is some(used)
-    and runtime.read(:memory_limit) is some(limit)
-    and used + bytes > limit / 100 * percent
 }
 
 // The listener calls this whenever a connection ends, unless handle_connection returned normally.
