@@ -8,10 +8,10 @@
 import runtime
 import server/listener
 import ./debugger { Debugger, max_watches }
+import ./line { max_line_size }
 import ./refusal { Refusal }
 import ./report { page_size }
 import ./request { Query, Request }
-import ./talk { max_line_size }
 
 const max_percent_for_traces = 50
 const max_percent_for_replies = 64

@@ -2,6 +2,7 @@
 // that was refused at once or misspelled is dropped, since a reply to each line would block a
 // client who sends them all before she reads.
 import ./event
+import ./line { Line }
 import ./request
 
 // What's dropped, up to and including an `end`. After a typo it's only events, since she may not
@@ -16,31 +17,33 @@ pub type Screen { pub readonly client: Client = :newcomer, dropping: Dropping = 
 
 pub fn Screen.new() -> Screen { Screen {} }
 
-// Whether the next line is answered. Of one that's too long, only the start is needed.
-pub fn Screen.admits(edit self, line: [u8], is_overlong: Bool) -> Bool {
+// Whether the next line is answered.
+pub fn Screen.admits(edit self, line: Line) -> Bool {
   // **A request** is always answered, since she may never send the `end` of an upload.
-  spec is_request = request.name_at_start(line) is not none
+  spec is_request = request.name_at_start(line.start()) is not none
   claim if is_request { result }
 
   // **Turning away.** That never happens once she has named a request, or for a blank line.
   claim if is_request or old @client is :programmer { @client is :programmer }
-  claim if line.trim().is_empty() and old @client is not :foreigner { @client is not :foreigner }
+  claim if line.start().trim().is_empty() and old @client is not :foreigner {
+    @client is not :foreigner
+  }
 
-  if request.name_at_start(line) is some(name) {
+  if request.name_at_start(line.start()) is some(name) {
     @client = :programmer
-    @dropping = if name == "upload" and not is_overlong { :all_but_requests } else { :nothing }
+    @dropping = if name == "upload" and line is :whole(_) { :all_but_requests } else { :nothing }
     return true
   }
 
   if @client is not :programmer {
-    if not is_overlong and not line.trim().is_empty() { @client = :foreigner }
+    if line is :whole(_) and not line.start().trim().is_empty() { @client = :foreigner }
     return true
   }
 
-  is_end = not is_overlong and line.trim() == "end"
+  is_end = line.ends_upload()
   is_dropped = match @dropping {
     :nothing => false
-    :events => is_end or event.has_name_at_start(line)
+    :events => is_end or event.has_name_at_start(line.start())
     :all_but_requests => true
   }
 
@@ -50,7 +53,7 @@ pub fn Screen.admits(edit self, line: [u8], is_overlong: Bool) -> Bool {
   }
 
   // It gets `error unknown`, unless it's too long.
-  @dropping = if is_overlong { :nothing } else { :events }
+  @dropping = if line is :overlong(_) { :nothing } else { :events }
   true
 }
 

@@ -3,7 +3,8 @@ import net
 import tasks
 import server/listener
 import ./debugger { Debugger }
-import ./event { Event }
+import ./line { Line, too_long }
+import ./line_reader { LineReader }
 import ./memory
 import ./refusal { Refusal }
 import ./report
@@ -11,14 +12,7 @@ import ./request
 import ./screen { Screen }
 import ./session { Action }
 import ./travel { Stop }
-import ./upload { Upload }
-
-pub const max_line_size = 4096
-
-// This much without a line feed is too long, even if it ends with a carriage return.
-const overlong_size = max_line_size + 2
-
-const overlong = Refusal { code: :limit, message: "a line can have {max_line_size} bytes" }
+import ./upload_reader { read_upload }
 
 // How long a client may be silent if she has had a trace or is uploading one, and if not.
 const programmer_silence = 8h
@@ -27,8 +21,6 @@ const stranger_silence = 60s
 // How much time a travel may take after the input has ended, since its client may have left.
 const unattended_time = 10s
 
-const never_woken = tasks.Notify.new()
-
 pub const options: listener.Options = listener.Options {
   ..memory.listener_options,
   idle_timeout: stranger_silence,
@@ -36,9 +28,8 @@ pub const options: listener.Options = listener.Options {
   shutdown_timeout: 4s,
 }
 
-// What's remembered of the input. `opening` is how the current line began, if it's too long to
-// keep.
-type Input { screen: Screen = Screen.new(), opening: List<u8> = [] }
+// What's remembered of the input.
+type Input { reader: LineReader = LineReader.new(), screen: Screen = Screen.new() }
 
 pub fn handle_connection(edit connection: listener.Connection) {
   var debugger = Debugger.new(), input = Input {}
@@ -80,7 +71,9 @@ fn answer_requests(
       some(:reply(text)) => connection.send(text)
       some(:read_upload) => {
         set_patience(edit connection, is_patient: true)
-        connection.send(session.finish_upload(edit debugger, read_upload(edit connection)))
+        connection.send(
+          session.finish_upload(edit debugger, read_upload(edit connection, edit input.reader))
+        )
         input.screen.note_upload_read()
         has_had_trace = has_had_trace or debugger.has_trace()
         set_patience(edit connection, is_patient: has_had_trace)
@@ -109,21 +102,30 @@ fn next_action(
 ) -> Action? {
   // **Between slices,** the input is always looked at, and no slice follows a whole request.
   claim before session.travel_on(_) {
-    has_whole_line.calls.size == session.travel_on.calls.size
-      and every has_whole_line returned has_line { not has_line }
+    LineReader.has_line_ready.calls.size == session.travel_on.calls.size
+      and every LineReader.has_line_ready returned has_line { not has_line }
   }
 
   connection.mark_idle()  // A shutdown doesn't wait for a connection that is between requests.
   while debugger.is_traveling() {
     if session.travel_on(edit debugger) is some(notice) { return :reply(notice) }
     give_way()
-    if has_whole_line(edit connection, edit input.opening) { break }
+    if input.reader.has_line_ready(edit connection) { break }
   }
 
-  line = try read_admitted_line(edit connection, edit input)
-  asked = request.parse(line)
+  :whole(bytes) = (try read_admitted_line(edit connection, edit input)) else fail too_long
+  asked = request.parse(bytes)
   if not memory.has_room_for_request(debugger, asked) { fail memory.shortage }
   session.respond(edit debugger, asked)
+}
+
+// Returns the next line to answer, or none once it has dropped all the lines that have arrived.
+fn read_admitted_line(edit connection: listener.Connection, edit input: Input) -> Line? {
+  loop {
+    line = input.reader.read(edit connection)
+    if input.screen.admits(line) { return line }
+    if line is :overlong(_) or not connection.buffered().has('\n') { return none }
+  }
 }
 
 // Lets other sessions run between slices, and ends this one if the server is shutting down.
@@ -136,10 +138,9 @@ fn give_way() {
 // Answers the line that the input ended in, unless it's one to drop.
 fn refuse_unfinished_line(edit connection: listener.Connection, edit input: Input) {
   if connection.buffered().is_empty() { return }
-  add_to_opening(edit input.opening, connection.buffered())
-  refusal = drop_unfinished(edit connection, "a line feed")
-  if input.screen.admits(input.opening, is_overlong: refusal == overlong) {
-    connection.send(refusal.line())
+  line = input.reader.read_unfinished(edit connection)
+  if input.screen.admits(line) {
+    connection.send(line.refusal_as_unfinished("a line feed").line())
   }
 }
 
@@ -175,133 +176,6 @@ fn finish_travel(edit connection: listener.Connection, edit debugger: Debugger) 
 
   debugger.interrupt()
   report.stop_notice(debugger, :interrupted)
-}
-
-// Returns the next line to answer, or none once it has dropped all the lines that have arrived.
-fn read_admitted_line(edit connection: listener.Connection, edit input: Input) -> List<u8>? {
-  loop {
-    line = read_line(edit connection, edit input.opening) catch Refusal(refusal) {
-      if input.screen.admits(replace(edit input.opening, []), is_overlong: true) { fail refusal }
-      return none
-    }
-
-    if input.screen.admits(line, is_overlong: false) { return line }
-    if not connection.buffered().has('\n') { return none }
-  }
-}
-
-// Takes in what has arrived, without waiting for more.
-fn has_whole_line(edit connection: listener.Connection, edit opening: List<u8>) -> Bool {
-  // A line that never ends can't fill the memory, and is never cut down to a size that's allowed.
-  claim if succeeds { result == connection.buffered().has('\n') }
-  claim if succeeds and not result { connection.buffered_size() <= overlong_size }
-  claim if succeeds and connection.consumed != old connection.consumed {
-    connection.buffered_size() > max_line_size + "\r".size
-  }
-
-  _ = connection.wait_for_more_input_or(never_woken, 0s, () => false)
-  if connection.buffered().has('\n') { return true }
-
-  // Waiting for the end of an overlong line would hold up the travel.
-  drop_excess(edit connection, edit opening)
-  false
-}
-
-// Keeps only enough of an unfinished line to have it refused if it's too long.
-fn drop_excess(edit connection: listener.Connection, edit opening: List<u8>) {
-  excess = connection.buffered_size() - overlong_size
-  if excess > 0 {
-    add_to_opening(edit opening, connection.buffered()[..excess])
-    connection.skip(excess)
-  }
-}
-
-// Adds the next part of a line. The indent is left out, so that there's room for the first word.
-fn add_to_opening(edit opening: List<u8>, part: [u8]) {
-  opening.extend(if opening.is_empty() { part.trim_start() } else { part })
-  opening.truncate(max_line_size)
-}
-
-// A line that's too long is skipped and refused, and `opening` is left with its start. One that the
-// input ends in is left in the buffer.
-fn read_line(edit connection: listener.Connection, edit opening: List<u8>) -> List<u8> {
-  connection.read_line(max_line_size) catch :too_long {
-    // If the input ended inside skip_line, nothing more could be sent.
-    while not connection.buffered().has('\n') {
-      drop_excess(edit connection, edit opening)
-      connection.fill_buffer()
-    }
-
-    add_to_opening(edit opening, connection.buffered().cut('\n').0)
-    connection.skip_line()
-    fail overlong
-  }
-}
-
-// Drops the line that the input ended in, and returns why it's refused.
-fn drop_unfinished(edit connection: listener.Connection, expected: Str) -> Refusal {
-  line = connection.buffered()
-  is_overlong = (line.strip_suffix("\r") else line).size > max_line_size
-  connection.skip(line.size)
-  if is_overlong { return overlong }
-  Refusal { code: :syntax, message: "expected {expected}, but the input ended" }
-}
-
-fn read_upload(edit connection: listener.Connection) -> Upload {
-  // **An accepted upload** has an event for each line that was read before the last, and no other.
-  claim if succeeds and not result.is_refused() {
-    read_line.calls.size == result.trace.events.size + 1 and were_sent(result.trace.events)
-  }
-
-  // Accepted or not, it's read up to the first `end`. If the input ends first, it's refused.
-  claim if succeeds {
-    if read_line failed listener.EndReason.closed {
-      result.is_refused()
-    } else {
-      last read_line returned line and line.trim() == "end"
-    }
-  }
-
-  claim before read_line(_) {
-    every read_line returned earlier { earlier.trim() != "end" }
-  }
-
-  var upload = Upload.new(), unused_opening = List<u8>()
-  loop {
-    invariant if not upload.is_refused() {
-      read_line.calls.size == upload.trace.events.size and were_sent(upload.trace.events)
-    }
-
-    line = read_line(edit connection, edit unused_opening) catch failure {
-      match failure {
-        Refusal(refusal) => upload.abandon(refusal)
-        listener.EndReason(:closed) => break
-        listener.EndReason(reason) => fail reason
-      }
-
-      continue
-    }
-
-    if line.trim() == "end" { return upload }
-    if not upload.is_refused() and not memory.has_room_for_traces() {
-      upload.abandon(memory.shortage)
-      _ = tasks.sleep(memory.reclaim_time)
-    }
-
-    upload.add_line(line)
-  }
-
-  upload.abandon(drop_unfinished(edit connection, "end and a line feed"))
-  upload
-}
-
-// Whether the first lines that were read spell these events.
-spec fn were_sent(events: [Event]) -> Bool {
-  events.size <= read_line.calls.size and every at, recorded in events {
-    read_line.calls[at].result is some(line)
-      and event.parse_line(line) returns sent
-      and sent == recorded
-  }
 }
 
 // The listener calls this whenever a connection ends, unless handle_connection returned normally.
