@@ -1,7 +1,7 @@
 // Parses a line into a request.
 import ./breakpoint { Breakpoint }
 import ./refusal { refuse }
-import ./syntax { Name, parse_count, parse_name }
+import ./syntax { Name, first_word, parse_count, parse_name }
 import ./travel { Direction, Stride }
 
 // A request that only looks. A `level` is a frame's number in the stack, where 0 is the innermost.
@@ -62,7 +62,7 @@ const usages: List<Text> = [
 pub fn parse(line: [u8]) -> Request {
   words = syntax.split_words(line) catch refusal {
     // Another protocol's bytes aren't a mistyped request.
-    if name_at_start(line) is none { refuse_as_unknown() }
+    if not has_name_at_start(line) { refuse_as_unknown() }
     fail refusal
   }
 
@@ -94,10 +94,9 @@ pub fn parse(line: [u8]) -> Request {
   }
 }
 
-// The name of the request that a line begins with, whether or not the rest of it is right.
-pub fn name_at_start(line: [u8]) -> Text? {
-  name = try (try line.words().first()).utf8()
-  if usage_of(name) is none { none } else { name }
+// Whether a line begins with a request's name, whether or not the rest of it is right.
+pub fn has_name_at_start(line: [u8]) -> Bool {
+  first_word(line) is some(word) and usage_of(word) is not none
 }
 
 table stride_named(name: Str) -> Stride? {

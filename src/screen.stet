@@ -3,59 +3,67 @@
 // client who sends them all before she reads.
 import ./event
 import ./line { Line }
+import ./refusal { Refusal }
 import ./request
+import ./syntax { first_word }
+
+// What to do with a line. To turn a client away is to refuse the line and then hang up.
+pub type Verdict = answer | drop | turn_away
 
 // What's dropped, up to and including an `end`. After a typo it's only events, since she may not
 // have meant to upload anything.
 type Dropping = nothing | events | all_but_requests
 
-// A programmer has named a request. A foreigner sent something else first, and so may be speaking
-// some other protocol.
-pub type Client = newcomer | programmer | foreigner
-
-pub type Screen { pub readonly client: Client = :newcomer, dropping: Dropping = :nothing }
+pub type Screen { pub readonly has_seen_request: Bool = false, dropping: Dropping = :nothing }
 
 pub fn Screen.new() -> Screen { Screen {} }
 
-// Whether the next line is answered.
-pub fn Screen.admits(edit self, line: Line) -> Bool {
+// Takes in the client's next line. That can end the dropping, but never starts it.
+pub fn Screen.judge(edit self, line: Line) -> Verdict {
   // **A request** is always answered, since she may never send the `end` of an upload.
-  spec is_request = request.name_at_start(line.start()) is not none
-  claim if is_request { result }
+  spec is_request = request.has_name_at_start(line.start())
+  claim if is_request { result is :answer }
 
   // **Turning away.** That never happens once she has named a request, or for a blank line.
-  claim if is_request or old @client is :programmer { @client is :programmer }
-  claim if line.start().trim().is_empty() and old @client is not :foreigner {
-    @client is not :foreigner
+  claim @has_seen_request == (is_request or old @has_seen_request)
+  claim if @has_seen_request or line.start().trim().is_empty() { result is not :turn_away }
+
+  if request.has_name_at_start(line.start()) {
+    @has_seen_request = true
+    @dropping = :nothing
+    return :answer
   }
 
-  if request.name_at_start(line.start()) is some(name) {
-    @client = :programmer
-    @dropping = if name == "upload" and line is :whole(_) { :all_but_requests } else { :nothing }
-    return true
+  if not @has_seen_request {
+    return if may_be_other_protocol(line) { :turn_away } else { :answer }
   }
 
-  if @client is not :programmer {
-    if line is :whole(_) and not line.start().trim().is_empty() { @client = :foreigner }
-    return true
-  }
-
-  is_end = line.ends_upload()
-  is_dropped = match @dropping {
-    :nothing => false
-    :events => is_end or event.has_name_at_start(line.start())
-    :all_but_requests => true
-  }
-
-  if is_dropped {
-    if is_end { @dropping = :nothing }
-    return false
-  }
-
-  // It gets `error unknown`, unless it's too long.
-  @dropping = if line is :overlong(_) { :nothing } else { :events }
-  true
+  is_dropped = @dropping.covers(line)
+  if not is_dropped or line.ends_upload() { @dropping = :nothing }
+  if is_dropped { :drop } else { :answer }
 }
 
-// The last line began an upload that wasn't refused at once, so none of its trace is left to drop.
-pub fn Screen.note_upload_read(edit self) { @dropping = :nothing }
+// Starts dropping, if a trace may follow this line that was just refused.
+pub fn Screen.note_refusal(edit self, line: Line, refusal: Refusal) {
+  claim @has_seen_request == old @has_seen_request
+
+  if refusal.code is :unknown {
+    @dropping = :events
+  } else if line is :whole(bytes) and first_word(bytes) is some("upload") {
+    @dropping = :all_but_requests
+  }
+}
+
+// A line that's blank or too long is no sign of one.
+fn may_be_other_protocol(line: Line) -> Bool {
+  line is :whole(bytes) and not bytes.trim().is_empty()
+}
+
+// Whether a line that names no request is dropped.
+fn Dropping.covers(self, line: Line) -> Bool {
+  match self {
+    :nothing => false
+    :events => line.ends_upload() or event.has_name_at_start(line.start())
+    :all_but_requests => true
+  }
+}

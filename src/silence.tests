@@ -15,9 +15,9 @@ test "a client with a trace may be silent for hours, even in the middle of an up
     }
 
     expect send("stalled", "upload\ncall main a.c:1\n") == ""
-    expect send("stranger", "where\n") == "at 0 depth 0\nok\n"
+    expect send("traceless", "where\n") == "at 0 depth 0\nok\n"
     wait(2m)
-    expect send("stranger", "") == "bye idle\n"
+    expect send("traceless", "") == "bye idle\n"
     wait(7h)
     expect send("stalled", "") == ""
     expect send("thinker", "where\n") == "at 0 depth 0\nok\n"

@@ -27,6 +27,9 @@ pub fn split_words(bytes: [u8]) -> List<Str> {
   words
 }
 
+// Unlike `split_words`, this reads no further, so the rest of the line may be malformed or missing.
+pub fn first_word(line: [u8]) -> Str? { (try line.words().first()).utf8() }
+
 pub fn parse_count(word: Str) -> Int {
   if word.bytes.all(byte => byte.is_digit()) and word.to_int() is some(count) { return count }
   refuse(:syntax, "expected a whole number, not {word}")

@@ -19,8 +19,8 @@ fn while_traveling(scenario: fn(net.Conn, edit listener.Connection, edit Debugge
 }
 
 fn travel(edit connection: listener.Connection, edit debugger: Debugger) {
-  var input = Input {}
-  _ = next_action(edit connection, edit debugger, edit input)
+  var reader = LineReader.new()
+  _ = travel_until_line(edit connection, edit debugger, edit reader)
 }
 
 test "a travel sees the input end, once what was sent has been taken in" {
