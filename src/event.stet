@@ -1,6 +1,6 @@
 // One line of a trace: what the recorded program did at one step.
 import ./refusal { refuse }
-import ./syntax { Location, Name, parse_count, parse_location, parse_name }
+import ./syntax { Location, Name, first_word, parse_count, parse_location, parse_name }
 import ./value { Value }
 
 pub data Argument { name: Text, value: Value }
@@ -21,34 +21,53 @@ pub type Event =
 
 pub fn parse_line(line: [u8]) -> Event { parse(syntax.split_words(line)) }
 
+type Kind = call | line | set | returned | thrown | unwound | caught | rethrown
+
+// Parsing goes by this too, so no event can be missing from it.
+table kind_named(name: Str) -> Kind? {
+  "call"    => :call
+  "line"    => :line
+  "set"     => :set
+  "return"  => :returned
+  "throw"   => :thrown
+  "unwind"  => :unwound
+  "catch"   => :caught
+  "rethrow" => :rethrown
+  else      => none
+}
+
 // Whether a line begins with an event's name, whether or not the rest of it is right.
 pub fn has_name_at_start(line: [u8]) -> Bool {
-  line.words().first()?.utf8()
-    is some("call" | "line" | "set" | "return" | "throw" | "unwind" | "catch" | "rethrow")
+  first_word(line) is some(word) and kind_named(word) is not none
 }
 
 fn parse(words: [Str]) -> Event {
-  match words {
-    ["call", function, location, ..] => {
+  kind = kind_named(words.first() else "") else refuse_with_usage()
+  match (kind, words[1..]) {
+    (:call, [function, location, ..]) => {
       arguments = parse_arguments(words[3..])
       :call(Box.of(Call { function, location: parse_location(location), arguments }))
     }
-    ["line", line] => :line(parse_count(line))
-    ["set", name, written] => :set(parse_name(name), value.parse(written))
-    ["return"] => :returned(none)
-    ["return", answer] => :returned(value.parse(answer))
-    ["throw", type_name] => :thrown(Box.of(Exception { type_name, carried: none }))
-    ["throw", type_name, carried] =>
+    (:line, [line]) => :line(parse_count(line))
+    (:set, [name, written]) => :set(parse_name(name), value.parse(written))
+    (:returned, []) => :returned(none)
+    (:returned, [answer]) => :returned(value.parse(answer))
+    (:thrown, [type_name]) => :thrown(Box.of(Exception { type_name, carried: none }))
+    (:thrown, [type_name, carried]) =>
       :thrown(Box.of(Exception { type_name, carried: value.parse(carried) }))
-    ["unwind"] => :unwound
-    ["catch"] => :caught
-    ["rethrow", thrown] => :rethrown(parse_count(thrown))
-    else => refuse(
-      :syntax,
-      "expected call FUNCTION FILE:LINE [NAME=VALUE]..., line LINE, set NAME VALUE, "
-        + "return [VALUE], throw TYPE [VALUE], unwind, catch or rethrow STEP",
-    )
+    (:unwound, []) => :unwound
+    (:caught, []) => :caught
+    (:rethrown, [thrown]) => :rethrown(parse_count(thrown))
+    else => refuse_with_usage()
   }
+}
+
+fn refuse_with_usage() -> never {
+  refuse(
+    :syntax,
+    "expected call FUNCTION FILE:LINE [NAME=VALUE]..., line LINE, set NAME VALUE, "
+      + "return [VALUE], throw TYPE [VALUE], unwind, catch or rethrow STEP",
+  )
 }
 
 fn parse_arguments(words: [Str]) -> List<Argument> {
