@@ -107,7 +107,7 @@ pub fn Debugger.frame(self, level: Int) -> Int {
 
   proof stack_matches_replay(@trace, @step)
   if level == 0 { return @trace.places[@step].frame }
-  caller = @trace.stack(@step, skip: level, count: 1).first()
+  caller = @trace.stack(@step, offset: level, count: 1).items.first()
     else refuse(:missing, "there's no frame {level}")
   @trace.places[caller].frame
 }

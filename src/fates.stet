@@ -1,4 +1,5 @@
 // An index of a trace's exceptions, with what has last happened to each.
+import ./page { Page }
 
 // `held` and `escaped` are both uncaught. One that has escaped left the outermost call.
 pub type Fate = held | escaped | caught(step: Int) | replaced(step: Int)
@@ -18,7 +19,7 @@ pub Fate is Shown {
 // `thrown` is the step of the exception's throw.
 pub data Entry { thrown: Int, fate: Fate }
 
-pub type Fates { pub readonly entries: List<Entry> = [] }
+pub type Fates { entries: List<Entry> = [] }
   // The entries are in the order of their throws.
   claim every at, entry in @entries {
     every earlier in 0..at { @entries[earlier].thrown < entry.thrown }
@@ -63,11 +64,20 @@ pub fn Fates.get(self, thrown: Int) -> Fate? {
 }
 
 // How many exceptions were thrown at or before `step`.
-pub fn Fates.count_by(self, step: Int) -> Int {
+fn Fates.count_by(self, step: Int) -> Int {
   claim 0 <= result <= @entries.size
   claim every at, entry in @entries { (at < result) == (entry.thrown <= step) }
 
   @entries.partition_point(entry => entry.thrown <= step)
+}
+
+// Returns up to `count` of the throws at or before `step`, latest first, after the first `offset`.
+pub fn Fates.throws(self, step: Int, offset: Int, count: Int) -> Page<Int> {
+  require offset >= 0 and count >= 0
+
+  total = @count_by(step)
+  entries = @entries[..max(total - offset, 0)].last_items(count)
+  Page { items: entries.reversed().map(entry => entry.thrown), total }
 }
 
 // Returns the step of the latest throw whose exception is uncaught.

@@ -9,8 +9,8 @@ import runtime
 import server/listener
 import ./debugger { Debugger, max_watches }
 import ./line { max_line_size }
+import ./page { page_size }
 import ./refusal { Refusal }
-import ./report { page_size }
 import ./request { Query, Request }
 
 const max_percent_for_traces = 50

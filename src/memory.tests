@@ -1,5 +1,6 @@
 import tasks
 import ./helpers { ask, loaded }
+import ./report
 
 test "no query takes more memory for there being many frames, variables or exceptions" {
   count = 100_000

@@ -1,5 +1,6 @@
 // Words what the debugger has to show. A reply is some rows, and then a last line that ends it.
 import ./debugger { Debugger }
+import ./page { Page, page_size }
 import ./refusal { refuse }
 import ./request { Query }
 import ./syntax { Name }
@@ -7,8 +8,6 @@ import ./trace { Trace, is_change, no_exception, outside, replayed_fate, replaye
 import ./travel { Stop }
 import ./value { Value }
 import ./writes { Variable }
-
-pub const page_size = 100
 
 pub fn answer(debugger: Debugger, query: Query) -> Text {
   // **Names.** A reply is about the variable that the name means in the frame that was asked for.
@@ -29,28 +28,21 @@ pub fn answer(debugger: Debugger, query: Query) -> Text {
   (trace, step) = (debugger.trace, debugger.step)
   match query {
     :position => "{stop_rows(debugger)}ok\n"
-    :stack(skip) => {
-      callers = trace.stack(step, skip, page_size)
-      page(
-        trace.places[step].depth,
-        skip,
-        "frames",
-        level => frame_row(trace, level, callers[level - skip]),
-      )
+    :stack(offset) => {
+      frames = trace.stack(step, offset, page_size)
+      listing(frames, "frames", (index, at) => frame_row(trace, offset + index, at))
     }
-    :locals(level, skip) => {
+    :locals(level, offset) => {
       frame = debugger.frame(level)
       if frame == outside { refuse(:missing, "no call is open") }
-      variables_page(debugger, frame, skip)
+      variables_page(debugger, frame, offset)
     }
-    :globals(skip) => variables_page(debugger, outside, skip)
+    :globals(offset) => variables_page(debugger, outside, offset)
     :print(name, level) => "ok {shown_value(trace, debugger.variable(name, level), step)}\n"
     :last_change(name, level) => change_reply(trace, debugger.variable(name, level), step)
-    :exceptions(skip) => {
-      count = trace.fates.count_by(step)
-      page(count, skip, "exceptions", index => {
-        exception_row(trace, trace.fates.entries[count - 1 - index].thrown)
-      })
+    :exceptions(offset) => {
+      throws = trace.fates.throws(step, offset, page_size)
+      listing(throws, "exceptions", (_, thrown) => exception_row(trace, thrown))
     }
     :breakpoints => {
       rows = debugger.breakpoints.map(each => "breakpoint {each.id} {each.breakpoint}\n")
@@ -178,18 +170,16 @@ fn shown(found: read Value?) -> Text {
   if found is some(held) { "{held}" } else { "unset" }
 }
 
-fn variables_page(debugger: Debugger, frame: Int, skip: Int) -> Text {
-  (variables, total) = debugger.trace.variables(frame, debugger.step, skip, page_size)
-  page(total, skip, "variables", index => {
-    variable = variables[index - skip]
+fn variables_page(debugger: Debugger, frame: Int, offset: Int) -> Text {
+  variables = debugger.trace.variables(frame, debugger.step, offset, page_size)
+  listing(variables, "variables", (_, variable) => {
     "var {variable.name} {shown_value(debugger.trace, variable, debugger.step)}"
   })
 }
 
-// Lists one page of `total` rows, since a stack that overflowed can have a million.
-fn page(total: Int, skip: Int, noun: Str, row: fn(Int) -> Text) -> Text {
-  count = (total - skip).clamp(0, page_size)
+// `row` is given each item, after its index in the page.
+fn listing<T>(page: Page<T>, noun: Str, row: fn(Int, T) -> Text) -> Text {
   var text = ""
-  for index in skip..skip + count { text.add("{row(index)}\n") }
-  "{text}ok {count} of {total} {noun}\n"
+  for index, item in page.items { text.add("{row(index, item)}\n") }
+  "{text}ok {page.items.size} of {page.total} {noun}\n"
 }

@@ -5,14 +5,15 @@ import ./syntax { Name, first_word, parse_count, parse_name }
 import ./travel { Direction, Stride }
 
 // A request that only looks. A `level` is a frame's number in the stack, where 0 is the innermost.
+// An `offset` is how many rows of a list come before the page that's wanted.
 pub type Query =
   | position
-  | stack(skip: Int)
-  | locals(level: Int, skip: Int)
-  | globals(skip: Int)
+  | stack(offset: Int)
+  | locals(level: Int, offset: Int)
+  | globals(offset: Int)
   | print(name: Name, level: Int)
   | last_change(name: Name, level: Int)
-  | exceptions(skip: Int)
+  | exceptions(offset: Int)
   | breakpoints
   | skips
 

@@ -7,6 +7,7 @@ part replay, unwinding
 
 import ./event { Call, Event, Exception }
 import ./fates { Fate, Fates }
+import ./page { Page }
 import ./refusal { refuse }
 import ./syntax { Name }
 import ./value { Value }
@@ -176,44 +177,44 @@ pub fn Trace.call_of(self, frame: Int) -> read Call {
 }
 
 // Returns up to `count` of the frames that are open at `step`, innermost first, after the first
-// `skip`. Each is given as the latest step at which it was running, whose place has the frame, its
-// line and its exception.
-pub fn Trace.stack(self, step: Int, skip: Int, count: Int) -> List<Int> {
-  require 0 <= step <= @last_step() and skip >= 0 and count >= 0
+// `offset`. Each is given as the latest step at which it was running, whose place has the frame,
+// its line and its exception.
+pub fn Trace.stack(self, step: Int, offset: Int, count: Int) -> Page<Int> {
+  require 0 <= step <= @last_step() and offset >= 0 and count >= 0
 
   // **The stack** has the calls and lines that replaying the trace from its start would give.
   spec replayed = replayed_stack(@events, step)
-  claim replayed.size == @places[step].depth
-    and result.size == (replayed.size - skip).clamp(0, count)
-  claim every index, at in result {
+  claim replayed.size == @places[step].depth and result.total == replayed.size
+  claim result.items.size == (replayed.size - offset).clamp(0, count)
+  claim every index, at in result.items {
     0 < at <= step
-      and @places[at].frame == replayed[skip + index].call
-      and @places[at].line == replayed[skip + index].line
+      and @places[at].frame == replayed[offset + index].call
+      and @places[at].line == replayed[offset + index].line
   }
 
   // **Holding.** Each of those calls holds the exception that a replay would give it.
   spec holdings = replayed_holdings(@events, step)
   claim holdings.size == replayed.size
-    and every index, at in result { @places[at].held == holdings[skip + index] }
+    and every index, at in result.items { @places[at].held == holdings[offset + index] }
 
   var steps = List<Int>(), at = step, level = 0
   proof stack_matches_replay(self, step)
   proof holdings_match_replay(self, step)
   while @places[at].frame != outside and steps.size < count {
     invariant 0 <= at <= step and 0 <= level <= replayed.size
-    invariant steps.size == max(level - skip, 0) and steps.size <= count
+    invariant steps.size == max(level - offset, 0) and steps.size <= count
     invariant replayed[level..] == replayed_stack(@events, at)
     invariant level <= holdings.size and holdings[level..] == replayed_holdings(@events, at)
 
     proof stack_matches_replay(self, at)
     proof holdings_match_replay(self, at)
-    if level >= skip { steps.push(at) }
+    if level >= offset { steps.push(at) }
     at = @places[at].frame - 1
     level += 1
   }
 
   proof stack_matches_replay(self, at)
-  steps
+  Page { items: steps, total: @places[step].depth }
 }
 
 // ## Exceptions
@@ -296,20 +297,14 @@ pub spec fn Trace.all_variables(self, frame: Int, step: Int) -> [Variable] {
   @writes.all_variables(frame, step)
 }
 
-// Returns up to `count` of those, after the first `skip`, and how many there are in all.
-pub fn Trace.variables(
-  self,
-  frame: Int,
-  step: Int,
-  skip: Int,
-  count: Int,
-) -> (List<Variable>, Int) {
-  require 0 <= step <= @last_step() and skip >= 0 and count >= 0
+// Returns up to `count` of those, after the first `offset`.
+pub fn Trace.variables(self, frame: Int, step: Int, offset: Int, count: Int) -> Page<Variable> {
+  require 0 <= step <= @last_step() and offset >= 0 and count >= 0
 
   spec all = @all_variables(frame, step)
-  claim result.1 == all.size and result.0 == all[min(skip, all.size)..].first_items(count)
+  claim result.total == all.size and result.items == all[min(offset, all.size)..].first_items(count)
 
-  @writes.variables(frame, step, skip, count)
+  @writes.variables(frame, step, offset, count)
 }
 
 // A variable's first write changes it. Writing the value that it already has doesn't.

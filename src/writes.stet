@@ -1,4 +1,5 @@
 // An index of the steps at which each variable is written.
+import ./page { Page }
 
 pub data Variable { frame: Int, name: Text }
 
@@ -66,33 +67,26 @@ pub spec fn Writes.all_variables(self, frame: Int, step: Int) -> [Variable] {
   @steps.keys().filter(each => each.frame == frame and @is_written_by(each, step))
 }
 
-// Returns up to `count` of those, after the first `skip`, and how many there are in all. There may
-// be no room for a copy of every name.
-pub fn Writes.variables(
-  self,
-  frame: Int,
-  step: Int,
-  skip: Int,
-  count: Int,
-) -> (List<Variable>, Int) {
-  require skip >= 0 and count >= 0
+// Returns up to `count` of those, after the first `offset`.
+pub fn Writes.variables(self, frame: Int, step: Int, offset: Int, count: Int) -> Page<Variable> {
+  require offset >= 0 and count >= 0
 
   spec all = @all_variables(frame, step)
-  claim result.1 == all.size and result.0 == all[min(skip, all.size)..].first_items(count)
+  claim result.total == all.size and result.items == all[min(offset, all.size)..].first_items(count)
 
   var found = List<Variable>(), total = 0
   for at in 0..@steps.size {
     spec seen =
       @steps.keys()[..at].filter(each => each.frame == frame and @is_written_by(each, step))
 
-    invariant total == seen.size and found == seen[min(skip, total)..].first_items(count)
+    invariant total == seen.size and found == seen[min(offset, total)..].first_items(count)
 
     variable = @steps.key_at(at)
     if variable.frame == frame and @steps.value_at(at)[0] <= step {
-      if total >= skip and found.size < count { found.push(variable) }
+      if total >= offset and found.size < count { found.push(variable) }
       total += 1
     }
   }
 
-  (found, total)
+  Page { items: found, total }
 }
