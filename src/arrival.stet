@@ -1,4 +1,4 @@
-// The lemmas behind debugger.stet's claims about where a travel arrives.
+// The lemmas behind moves.stet's claims about where a travel arrives. They're only for the prover.
 part of debugger
 
 // Whether a `next` or a `finish` is still within the call that it's leaving, and only skipped calls
@@ -22,7 +22,7 @@ proof fn frames_tell_arrival(trace: Trace, skips: Set<Text>, travel: Travel, to:
   spec frame = places[to].frame
   spec is_passed =
     not travel.stays_in(frame) and is_skipped(trace, skips, replayed_stack(trace.events, to))
-  claim travel.is_destination(trace, skips, to) == (travel.may_end_in(frame) and not is_passed)
+  claim is_destination(trace, skips, travel, to) == (travel.may_end_in(frame) and not is_passed)
   claim if not travel.may_end_in(frame) {
     is_on_course(trace, skips, travel, to)
   } else if is_passed {
@@ -47,7 +47,7 @@ proof fn own_steps_end_next(trace: Trace, skips: Set<Text>, travel: Travel) {
 
   claim every step, place in trace.places {
     if travel.stride is :over and place.frame == trace.places[travel.from].frame {
-      travel.is_destination(trace, skips, step)
+      is_destination(trace, skips, travel, step)
     }
   } by {
     stack_matches_replay(trace, step)
@@ -64,7 +64,7 @@ proof fn comes_back_first(trace: Trace, travel: Travel, to: Int) {
   require is_over_call(trace, travel) and 0 <= to < places.size
   require if travel.direction is :forward { travel.from < to } else { to < travel.from }
   require every step, place in places {
-    if travel.passes(step, to) { place.frame != travel.frame }
+    if passes(travel, step, to) { place.frame != travel.frame }
   }
 
   require travel.frame != outside
