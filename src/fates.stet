@@ -76,8 +76,9 @@ pub fn Fates.throws(self, step: Int, offset: Int, count: Int) -> Page<Int> {
   require offset >= 0 and count >= 0
 
   total = @count_by(step)
-  entries = @entries[..max(total - offset, 0)].last_items(count)
-  Page { items: entries.reversed().map(entry => entry.thrown), total }
+  rest = total - offset
+  items = List.filled_by(rest.clamp(0, count), index => @entries[rest - 1 - index].thrown)
+  Page { items, total }
 }
 
 // Returns the step of the latest throw whose exception is uncaught.

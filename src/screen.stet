@@ -5,7 +5,6 @@ import ./event
 import ./line { Line }
 import ./refusal { Refusal }
 import ./request
-import ./syntax { first_word }
 
 // What to do with a line. To turn a client away is to refuse the line and then hang up.
 pub type Verdict = answer | drop | turn_away
@@ -38,8 +37,14 @@ pub fn Screen.judge(edit self, line: Line) -> Verdict {
     return if may_be_other_protocol(line) { :turn_away } else { :answer }
   }
 
-  is_dropped = @dropping.covers(line)
-  if not is_dropped or line.ends_upload() { @dropping = :nothing }
+  is_end = line.ends_upload()
+  is_dropped = match @dropping {
+    :nothing => false
+    :events => is_end or event.has_name_at_start(line.start())
+    :all_but_requests => true
+  }
+
+  if is_end or not is_dropped { @dropping = :nothing }
   if is_dropped { :drop } else { :answer }
 }
 
@@ -49,7 +54,7 @@ pub fn Screen.note_refusal(edit self, line: Line, refusal: Refusal) {
 
   if refusal.code is :unknown {
     @dropping = :events
-  } else if line is :whole(bytes) and first_word(bytes) is some("upload") {
+  } else if line is :whole(bytes) and bytes.words().first() is some(word) and word == "upload" {
     @dropping = :all_but_requests
   }
 }
@@ -57,13 +62,4 @@ pub fn Screen.note_refusal(edit self, line: Line, refusal: Refusal) {
 // A line that's blank or too long is no sign of one.
 fn may_be_other_protocol(line: Line) -> Bool {
   line is :whole(bytes) and not bytes.trim().is_empty()
-}
-
-// Whether a line that names no request is dropped.
-fn Dropping.covers(self, line: Line) -> Bool {
-  match self {
-    :nothing => false
-    :events => line.ends_upload() or event.has_name_at_start(line.start())
-    :all_but_requests => true
-  }
 }
